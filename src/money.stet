@@ -1,0 +1,27 @@
+// Exact amounts of money, and the arithmetic on them that can round or overflow.
+
+// Only a difference between two amounts can be negative.
+pub type Money = Decimal(2)
+pub type Amount = Money where it >= 0
+
+pub type Minutes = Int where it >= 0
+
+// A total or a product doesn't fit in 64 bits.
+pub data TooLarge {}
+
+TooLarge is Shown {
+  fn text(self) -> Text { "the minutes or amounts are too large to add up" }
+}
+
+pub fn add(a: Amount, b: Amount) -> Amount fails TooLarge { a.checked_add(b) else fail TooLarge {} }
+
+// Prices time at an hourly rate, to the nearest cent. Half a cent rounds up.
+pub fn fee_for(minutes: Minutes, hourly: Amount) -> Amount fails TooLarge {
+  claim if succeeds { is_fee_for(result, minutes, hourly) }
+
+  hourly.mul_div(minutes, 60, :half_up) else fail TooLarge {}
+}
+
+pub spec fn is_fee_for(fee: Amount, minutes: Int, hourly: Amount) -> Bool {
+  -30 < fee.units * 60 - hourly.units * minutes <= 30
+}
