@@ -1,0 +1,106 @@
+// Layered hourly rates, and the choice among those that apply to a piece of work.
+
+import ./money { Amount }
+
+// A rate applies to work that matches every field that it names, so one that names none is the
+// default.
+pub data Rate {
+  hourly: Amount,
+  person: Text? = none,
+  role: Text? = none,
+  task: Text? = none,
+  project: Text? = none,
+}
+
+// All that a rate can depend on.
+pub data Job { person: Str, role: Str, task: Str, project: Str }
+
+// A tie gives the positions of two of the rates in it, counting from 0.
+pub type Choice = chosen(Amount) | no_rate | tie(first: Int, second: Int)
+
+pub fn Rate.applies_to(self, job: Job) -> Bool {
+  claim result
+    == ((@person is none or @person == job.person)
+      and (@role is none or @role == job.role)
+      and (@task is none or @task == job.task)
+      and (@project is none or @project == job.project))
+
+  allows(@person, job.person)
+    and allows(@role, job.role)
+    and allows(@task, job.task)
+    and allows(@project, job.project)
+}
+
+fn allows(named: Str?, actual: Str) -> Bool {
+  if named is some(name) { name == actual } else { true }
+}
+
+// Counts what a rate settles. A person has one role, so naming the person settles both.
+pub fn Rate.specificity(self) -> Int {
+  who = if @person is not none { 2 } else if @role is not none { 1 } else { 0 }
+  who + (if @task is none { 0 } else { 1 }) + (if @project is none { 0 } else { 1 })
+}
+
+// Picks the most specific rate that applies. Rates that tie are fine if they charge the same.
+pub fn choose(rates: [Rate], job: Job) -> Choice {
+  claim (result is :no_rate) == every rate in rates { not rate.applies_to(job) }
+  claim if result is :chosen(hourly) { is_agreed(hourly, rates, job) }
+  claim if result is :tie(first, second) {
+    0 <= first < rates.size
+      and 0 <= second < rates.size
+      and is_most_specific(rates[first], rates, job)
+      and is_most_specific(rates[second], rates, job)
+      and rates[first].hourly != rates[second].hourly
+  }
+
+  best = rates.find_max_by(rate => rate.rank_for(job)) else return :no_rate
+  winner = rates[best]
+  if not winner.applies_to(job) { return :no_rate }
+
+  rival = rates.find_where(
+    rate => rate.rank_for(job) == winner.specificity() and rate.hourly != winner.hourly
+  )
+  if rival is some(other) { :tie(best, other) } else { :chosen(winner.hourly) }
+}
+
+// A rate that doesn't apply ranks below all that do.
+fn Rate.rank_for(self, job: Job) -> Int {
+  if @applies_to(job) { @specificity() } else { -1 }
+}
+
+pub spec fn is_most_specific(rate: Rate, rates: [Rate], job: Job) -> Bool {
+  rate.applies_to(job) and every other in rates {
+    if other.applies_to(job) { other.specificity() <= rate.specificity() }
+  }
+}
+
+// There is a most specific rate for the job, and each such rate charges `hourly`.
+pub spec fn is_agreed(hourly: Amount, rates: [Rate], job: Job) -> Bool {
+  (any rate in rates { is_most_specific(rate, rates, job) }) and every rate in rates {
+    if is_most_specific(rate, rates, job) { rate.hourly == hourly }
+  }
+}
+
+// However specificity is counted, an exception must never lose to the rate that it's an exception
+// to, and a person's own rate must never lose to their role's.
+pub proof fn narrower_rates_win(rate: Rate, name: Text) {
+  claim if rate.person is none {
+    Rate { ..rate, person: name }.specificity() > rate.specificity()
+  }
+
+  claim if rate.person is none {
+    Rate { ..rate, person: name, role: none }.specificity() > rate.specificity()
+  }
+
+  claim if rate.person is none and rate.role is none {
+    Rate { ..rate, role: name }.specificity() > rate.specificity()
+  }
+
+  claim if rate.task is none {
+    Rate { ..rate, task: name }.specificity() > rate.specificity()
+  }
+
+  claim if rate.project is none {
+    Rate { ..rate, project: name }.specificity() > rate.specificity()
+  }
+}
