@@ -1,0 +1,71 @@
+// A fee together with its history: what it began as, and what each step of pricing gave away.
+
+import ./money { Amount, Money, TooLarge }
+
+// The steps, in the order that they're taken.
+pub table Step | title: Str {
+  rates        | "Negotiated rates"
+  rounding     | "Billing increments"
+  travel       | "Travel time"
+  write_downs  | "Write-downs"
+  caps         | "Phase caps"
+  volume       | "Volume discount"
+}
+
+pub type Fees { pub readonly original: Amount, pub readonly billed: Amount, by_step: [Money; 6] }
+  // Billed fees plus reductions equal the original fees.
+  claim @billed + @by_step.sum() == @original
+
+pub fn Fees.new(original: Amount) -> Fees { Fees { original, billed: original, by_step: [0; 6] } }
+
+// What a step gave away. It's negative if the step added to the bill.
+pub fn Fees.reduction(self, step: Step) -> Money { @by_step[Int(step)] }
+
+// Changes the billed amount, and puts the difference down to `step`.
+pub fn Fees.after(self, step: Step, billed: Amount) -> Fees fails TooLarge {
+  claim if succeeds {
+    result.original == @original
+      and result.billed == billed
+      and result.reduction(step) == @reduction(step) + @billed - billed
+      and every other: Step {
+        other == step or result.reduction(other) == @reduction(other)
+      }
+  }
+
+  var by_step = @by_step
+  by_step[Int(step)] = @reduction(step).checked_add(@billed - billed) else fail TooLarge {}
+  Fees { original: @original, billed, by_step }
+}
+
+pub fn Fees.plus(self, other: Fees) -> Fees fails TooLarge {
+  claim if succeeds {
+    result.original == @original + other.original
+      and result.billed == @billed + other.billed
+      and every step: Step {
+        result.reduction(step) == @reduction(step) + other.reduction(step)
+      }
+  }
+
+  var by_step = @by_step
+  for at in 0..by_step.size {
+    by_step[at] = by_step[at].checked_add(other.by_step[at]) else fail TooLarge {}
+  }
+
+  Fees {
+    original: money.add(@original, other.original),
+    billed: money.add(@billed, other.billed),
+    by_step,
+  }
+}
+
+// The rule again, in terms of what a caller can read.
+pub proof fn fees_balance(fees: Fees) {
+  claim fees.billed
+      + fees.reduction(:rates)
+      + fees.reduction(:rounding)
+      + fees.reduction(:travel)
+      + fees.reduction(:write_downs)
+      + fees.reduction(:caps)
+      + fees.reduction(:volume)
+    == fees.original
+}
