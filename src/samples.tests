@@ -1,7 +1,9 @@
 // Values that the tests of several modules share.
 
 import time
+import ./agreement { Agreement, Person, Phase, Project, Task }
 import ./money { Minutes }
+import ./rates { Rate }
 import ./timesheet { DailyTask, Entry }
 
 pub fn march(day: Int) -> time.Date { time.Date.of(2026, 3, day) else panic("not a day in March") }
@@ -12,4 +14,31 @@ pub fn work(person: Str, task: Str, day: Int = 2, project: Str = "Atlas") -> Dai
 
 pub fn entry(person: Str, task: Str, minutes: Minutes, day: Int = 2) -> Entry {
   Entry { work: work(person, task, day), minutes }
+}
+
+// Ann bills 300 an hour and Bo 120, by the minute, with nothing else taken off.
+pub fn plain_agreement() -> Agreement {
+  atlas = Project {
+    phases: Map.of_pairs([("Discovery", Phase {}), ("Delivery", Phase {})]),
+    tasks: Map.of_pairs([
+      ("design", Task { phase: "Discovery" }),
+      ("build", Task { phase: "Delivery" }),
+    ]),
+  }
+
+  borealis = Project {
+    phases: Map.of_pairs([("Discovery", Phase {})]),
+    tasks: Map.of_pairs([("design", Task { phase: "Discovery" })]),
+  }
+
+  Agreement {
+    client: "Acme",
+    currency: "USD",
+    staff: Map.of_pairs([
+      ("Ann", Person { role: "partner", standard_rate: 360 }),
+      ("Bo", Person { role: "analyst", standard_rate: 120 }),
+    ]),
+    projects: Map.of_pairs([("Atlas", atlas), ("Borealis", borealis)]),
+    rates: [Rate { hourly: 300, role: "partner" }, Rate { hourly: 120, role: "analyst" }],
+  }
 }

@@ -1,0 +1,71 @@
+// What a client has negotiated, with the people and tasks that it covers.
+
+import ./money { Amount }
+import ./rates { Rate }
+import ./timesheet { Increment }
+
+pub data Agreement {
+  client: Text,
+  currency: Text,
+  staff: Map<Text, Person>,
+  projects: Map<Text, Project>,
+  rates: List<Rate>,
+  increment: Increment = Increment {},
+}
+
+// The standard rate is the firm's list price, which the report measures losses from.
+pub data Person { role: Text, standard_rate: Amount }
+
+pub data Project { phases: Map<Text, Phase>, tasks: Map<Text, Task> }
+pub data Phase {}
+pub data Task { phase: Text }
+
+// A rate is identified by its position in the agreement, counting from 1.
+pub type Mistake =
+  | unknown_phase(project: Text, task: Text, phase: Text)
+  | unusable_rate(number: Int)
+
+Mistake is Shown {
+  fn text(self) -> Text {
+    match self {
+      :unknown_phase(project, task, phase) =>
+        "{project} / {task} is in the phase \"{phase}\", which the project doesn't have"
+      :unusable_rate(number) =>
+        "rate {number} can never apply: check its person, role, task and project"
+    }
+  }
+}
+
+// Refuses a name that refers to nothing. A misspelled one would quietly lose a negotiated rate, or
+// take a task out of its phase.
+pub fn Agreement.check(self) fails Mistake {
+  for project_name, project in @projects {
+    for task_name, task in project.tasks {
+      if not project.phases.has(task.phase) {
+        fail :unknown_phase(project_name, task_name, task.phase)
+      }
+    }
+  }
+
+  for at, rate in @rates {
+    if not (@has_staff_for(rate) and @has_work_for(rate)) { fail :unusable_rate(at + 1) }
+  }
+}
+
+fn Agreement.has_staff_for(self, rate: Rate) -> Bool {
+  match (rate.person, rate.role) {
+    (none, none) => true
+    (some(name), none) => @staff.has(name)
+    (none, some(role)) => @staff.any((_, person) => person.role == role)
+    (some(name), some(role)) => @staff.get(name)?.role == role
+  }
+}
+
+fn Agreement.has_work_for(self, rate: Rate) -> Bool {
+  match (rate.project, rate.task) {
+    (none, none) => true
+    (some(name), none) => @projects.has(name)
+    (none, some(task)) => @projects.any((_, project) => project.tasks.has(task))
+    (some(name), some(task)) => @projects.get(name) is some(project) and project.tasks.has(task)
+  }
+}
