@@ -2,7 +2,7 @@
 
 import ./money { Amount }
 import ./rates { Rate }
-import ./timesheet { Increment }
+import ./timesheet { DailyTask, Increment }
 
 pub data Agreement {
   client: Text,
@@ -19,6 +19,10 @@ pub data Person { role: Text, standard_rate: Amount }
 pub data Project { phases: Map<Text, Phase>, tasks: Map<Text, Task> }
 pub data Phase {}
 pub data Task { phase: Text }
+
+pub fn Agreement.task_of(self, work: DailyTask) -> read Task? {
+  (try @projects.get(work.project)).tasks.get(work.task)
+}
 
 // A rate is identified by its position in the agreement, counting from 1.
 pub type Mistake =

@@ -1,0 +1,94 @@
+// Prices one daily task, which becomes one line of the invoice.
+
+import ./agreement { Agreement, Person, Task }
+import ./fees { Fees }
+import ./money { Amount, Minutes }
+import ./rates { Job }
+import ./timesheet { DailyTask, Entry }
+
+pub data Line {
+  work: DailyTask,
+  role: Text,
+  phase: Text,
+  recorded_minutes: Minutes,
+  billed_minutes: Minutes,
+  hourly: Amount,
+  time_fee: Amount,  // The billed minutes at the hourly rate, before anything is taken off.
+  fees: Fees,
+}
+
+pub data Unpriced { work: DailyTask, reason: Reason }
+
+// A tie gives the positions of two rates in the agreement, counting from 1.
+pub type Reason = unknown_person | unknown_task | no_rate | tied_rates(first: Int, second: Int)
+
+Unpriced is Shown {
+  fn text(self) -> Text {
+    why = match @reason {
+      :unknown_person => "the agreement's staff doesn't include this person"
+      :unknown_task => "the agreement has no such project and task"
+      :no_rate => "no rate applies"
+      :tied_rates(first, second) => "rates {first} and {second} are equally specific, but differ"
+    }
+
+    "{@work}: {why}"
+  }
+}
+
+// `day` has to hold all of a daily task's minutes, or they would be rounded more than once.
+pub fn price(terms: Agreement, day: Entry) -> Line {
+  claim if succeeds {
+    result.work == day.work and result.recorded_minutes == day.minutes and result.follows(terms)
+  }
+
+  work = day.work
+  person = terms.staff.get(work.person) else fail Unpriced { work, reason: :unknown_person }
+  task = terms.task_of(work) else fail Unpriced { work, reason: :unknown_task }
+  hourly = agreed_rate(terms, work, person.role)
+  billed_minutes = terms.increment.round(day.minutes)
+  time_fee = money.fee_for(billed_minutes, hourly)
+
+  Line {
+    work,
+    role: person.role,
+    phase: task.phase,
+    recorded_minutes: day.minutes,
+    billed_minutes,
+    hourly,
+    time_fee,
+    fees: Fees(money.fee_for(day.minutes, person.standard_rate))
+      .after(:rates, money.fee_for(day.minutes, hourly))
+      .after(:rounding, time_fee),
+  }
+}
+
+fn agreed_rate(terms: Agreement, work: DailyTask, role: Str) -> Amount fails Unpriced {
+  match rates.choose(terms.rates, job_for(work, role)) {
+    :chosen(hourly) => hourly
+    :no_rate => fail Unpriced { work, reason: :no_rate }
+    :tie(first, second) => fail Unpriced { work, reason: :tied_rates(first + 1, second + 1) }
+  }
+}
+
+fn job_for(work: DailyTask, role: Str) -> Job {
+  claim result.person == work.person
+    and result.role == role
+    and result.task == work.task
+    and result.project == work.project
+
+  Job { person: work.person, role, task: work.task, project: work.project }
+}
+
+// The line is priced as the agreement says.
+pub spec fn Line.follows(self, terms: Agreement) -> Bool {
+  person = terms.staff.get(@work.person) else return false
+  task = terms.task_of(@work) else return false
+
+  @role == person.role
+    and @phase == task.phase
+    and rates.is_agreed(@hourly, terms.rates, job_for(@work, @role))
+    and terms.increment.rounds_to(@recorded_minutes, @billed_minutes)
+    and money.is_fee_for(@fees.original, @recorded_minutes, person.standard_rate)
+    and money.is_fee_for(@time_fee, @billed_minutes, @hourly)
+    and @fees.billed == @time_fee
+}
