@@ -37,7 +37,7 @@ pub fn Fees.after(self, step: Step, billed: Amount) -> Fees fails TooLarge {
   Fees { original: @original, billed, by_step }
 }
 
-pub fn Fees.plus(self, other: Fees) -> Fees fails TooLarge {
+fn Fees.plus(self, other: Fees) -> Fees fails TooLarge {
   claim if succeeds {
     result.original == @original + other.original
       and result.billed == @billed + other.billed
@@ -56,6 +56,20 @@ pub fn Fees.plus(self, other: Fees) -> Fees fails TooLarge {
     billed: money.add(@billed, other.billed),
     by_step,
   }
+}
+
+pub fn total(parts: [Fees]) -> Fees fails TooLarge {
+  claim if succeeds {
+    result.original == parts.sum(part => part.original)
+      and result.billed == parts.sum(part => part.billed)
+      and every step: Step {
+        result.reduction(step) == parts.sum(part => part.reduction(step))
+      }
+  }
+
+  var sum = Fees(0)
+  for part in parts { sum = sum.plus(part) }
+  sum
 }
 
 // The rule again, in terms of what a caller can read.
