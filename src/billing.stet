@@ -12,11 +12,15 @@ pub data PhaseId { project: Text, name: Text }
 pub data PhaseBill { id: PhaseId, lines: List<Line>, fees: Fees }
 
 pub fn price(terms: Agreement, entries: [Entry]) -> Bill {
+  claim if succeeds { result.follows(terms) and result.accounts_for(entries) }
+
   price_merged(terms, timesheet.merge(entries))
 }
 
 // This never sees the entries as they were typed, so how they were split can't affect the bill.
 fn price_merged(terms: Agreement, days: [Entry]) -> Bill {
+  claim if succeeds { result.follows(terms) and result.has_lines_for(days) }
+
   terms.check()
   phases = bill_phases(days.map(day => lines.price(terms, day)))
   total = fees.total(phases.map(phase => phase.fees))
@@ -25,15 +29,83 @@ fn price_merged(terms: Agreement, days: [Entry]) -> Bill {
 
 // Returns the phases by project, and then in the order that their work began.
 fn bill_phases(priced: [Line]) -> List<PhaseBill> {
-  priced.group_by(phase_of)
-    .map((id, group) => bill_phase(id, group))
-    .sorted_by(phase => phase.id.project[..])
+  claim if succeeds {
+    every phase in result {
+      phase.adds_up() and phase.lines == priced.filter(line => phase_of(line) == phase.id)
+    }
+  }
+
+  claim if succeeds {
+    every line in priced {
+      any phase in result { phase.id == phase_of(line) }
+    }
+  }
+
+  claim if succeeds { has_each_phase_once(result) }
+  claim if succeeds {
+    recorded_minutes(result) == priced.sum(line => line.recorded_minutes)
+  }
+
+  groups = priced.group_by(phase_of)
+  proof sum_by_groups(priced, phase_of, groups, line => line.recorded_minutes)
+  phases = groups.map((id, group) => bill_phase(id, group))
+  prove recorded_minutes(phases) == priced.sum(line => line.recorded_minutes)
+  phases.sorted_by(phase => phase.id.project[..])
 }
 
 fn phase_of(line: Line) -> PhaseId { PhaseId { project: line.work.project, name: line.phase } }
 
 fn bill_phase(id: PhaseId, group: [Line]) -> PhaseBill {
+  claim if succeeds {
+    result.id == id and result.lines == group and result.adds_up()
+  }
+
   PhaseBill { id, lines: group, fees: fees.total(group.map(line => line.fees)) }
+}
+
+// Each line is priced as agreed and is in its own phase, and the totals are those of their parts.
+pub spec fn Bill.follows(self, terms: Agreement) -> Bool {
+  has_each_phase_once(@phases)
+    and (every phase in @phases { phase.adds_up() })
+    and (every phase in @phases {
+      every line in phase.lines { line.follows(terms) and phase_of(line) == phase.id }
+    })
+    and @fees.original == @phases.sum(phase => phase.fees.original)
+    and @fees.billed == @phases.sum(phase => phase.fees.billed)
+}
+
+pub spec fn PhaseBill.adds_up(self) -> Bool {
+  @fees.original == @lines.sum(line => line.fees.original)
+    and @fees.billed == @lines.sum(line => line.fees.billed)
+}
+
+pub spec fn has_each_phase_once(phases: [PhaseBill]) -> Bool {
+  every i in 0..phases.size {
+    every j in 0..i { phases[i].id != phases[j].id }
+  }
+}
+
+// Each line has all of its daily task's minutes, and together they have those of every entry.
+pub spec fn Bill.accounts_for(self, entries: [Entry]) -> Bool {
+  recorded_minutes(@phases) == entries.sum(entry => entry.minutes) and every phase in @phases {
+    every line in phase.lines {
+      line.recorded_minutes == timesheet.minutes_on(entries, line.work)
+    }
+  }
+}
+
+spec fn Bill.has_lines_for(self, days: [Entry]) -> Bool {
+  recorded_minutes(@phases) == days.sum(day => day.minutes) and every phase in @phases {
+    every line in phase.lines {
+      any day in days {
+        day.work == line.work and day.minutes == line.recorded_minutes
+      }
+    }
+  }
+}
+
+pub spec fn recorded_minutes(phases: [PhaseBill]) -> Int {
+  phases.sum(phase => phase.lines.sum(line => line.recorded_minutes))
 }
 
 // Any two ways of typing in the same time give the same bill.

@@ -20,6 +20,9 @@ pub data Entry { work: DailyTask, minutes: Minutes }
 // doesn't depend on how the time was typed in.
 pub fn merge(entries: [Entry]) -> List<Entry> fails TooLarge {
   claim if succeeds { is_merge_of(result, entries) }
+  claim if succeeds {
+    result.sum(day => day.minutes) == entries.sum(entry => entry.minutes)
+  }
 
   var merged = totals_of(entries).map((work, minutes) => Entry { work, minutes })
   merged.sort_with((a, b) => a.work < b.work)
@@ -27,6 +30,7 @@ pub fn merge(entries: [Entry]) -> List<Entry> fails TooLarge {
 }
 
 fn totals_of(entries: [Entry]) -> Map<DailyTask, Minutes> fails TooLarge {
+  claim if succeeds { result.values().sum() == entries.sum(entry => entry.minutes) }
   claim if succeeds {
     every work: DailyTask {
       result.has(work) == has_work(entries, work)
@@ -65,6 +69,23 @@ pub spec fn is_same_time(a: [Entry], b: [Entry]) -> Bool {
   every work: DailyTask {
     has_work(a, work) == has_work(b, work) and minutes_on(a, work) == minutes_on(b, work)
   }
+}
+
+// The spec's own case: one entry is broken in two, and the second piece may go anywhere later.
+pub proof fn splitting_keeps_the_time(
+  before: [Entry],
+  between: [Entry],
+  after: [Entry],
+  whole: Entry,
+  first: Entry,
+  second: Entry,
+) {
+  require first.work == whole.work, second.work == whole.work
+  require first.minutes + second.minutes == whole.minutes
+  claim is_same_time(
+    before + [whole] + between + after,
+    before + [first] + between + [second] + after,
+  )
 }
 
 pub proof fn same_time_merges_alike(a: [Entry], b: [Entry], merged_a: [Entry], merged_b: [Entry]) {
