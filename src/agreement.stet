@@ -1,6 +1,6 @@
 // What a client has negotiated, with the people and tasks that it covers.
 
-import ./money { Amount }
+import ./money { Amount, Percent }
 import ./rates { Rate }
 import ./timesheet { DailyTask, Increment }
 
@@ -11,6 +11,7 @@ pub data Agreement {
   projects: Map<Text, Project>,
   rates: List<Rate>,
   increment: Increment = Increment {},
+  travel_percent_billed: Percent = 100,
 }
 
 // The standard rate is the firm's list price, which the report measures losses from.
@@ -18,7 +19,7 @@ pub data Person { role: Text, standard_rate: Amount }
 
 pub data Project { phases: Map<Text, Phase>, tasks: Map<Text, Task> }
 pub data Phase {}
-pub data Task { phase: Text }
+pub data Task { phase: Text, is_travel: Bool = false }
 
 pub fn Agreement.task_of(self, work: DailyTask) -> read Task? {
   (try @projects.get(work.project)).tasks.get(work.task)

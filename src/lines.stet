@@ -2,7 +2,7 @@
 
 import ./agreement { Agreement, Person, Task }
 import ./fees { Fees }
-import ./money { Amount, Minutes }
+import ./money { Amount, Minutes, Percent }
 import ./rates { Job }
 import ./timesheet { DailyTask, Entry }
 
@@ -47,6 +47,11 @@ pub fn price(terms: Agreement, day: Entry) -> Line {
   hourly = agreed_rate(terms, work, person.role)
   billed_minutes = terms.increment.round(day.minutes)
   time_fee = money.fee_for(billed_minutes, hourly)
+  after_travel = if task.is_travel {
+    money.share(time_fee, terms.travel_percent_billed)
+  } else {
+    time_fee
+  }
 
   Line {
     work,
@@ -58,7 +63,8 @@ pub fn price(terms: Agreement, day: Entry) -> Line {
     time_fee,
     fees: Fees(money.fee_for(day.minutes, person.standard_rate))
       .after(:rates, money.fee_for(day.minutes, hourly))
-      .after(:rounding, time_fee),
+      .after(:rounding, time_fee)
+      .after(:travel, after_travel),
   }
 }
 
@@ -83,6 +89,7 @@ fn job_for(work: DailyTask, role: Str) -> Job {
 pub spec fn Line.follows(self, terms: Agreement) -> Bool {
   person = terms.staff.get(@work.person) else return false
   task = terms.task_of(@work) else return false
+  percent_billed: Percent = if task.is_travel { terms.travel_percent_billed } else { 100 }
 
   @role == person.role
     and @phase == task.phase
@@ -90,5 +97,6 @@ pub spec fn Line.follows(self, terms: Agreement) -> Bool {
     and terms.increment.rounds_to(@recorded_minutes, @billed_minutes)
     and money.is_fee_for(@fees.original, @recorded_minutes, person.standard_rate)
     and money.is_fee_for(@time_fee, @billed_minutes, @hourly)
-    and @fees.billed == @time_fee
+    and @fees.billed == @time_fee - @fees.reduction(:travel)
+    and money.is_share(@fees.billed, @time_fee, percent_billed)
 }

@@ -33,3 +33,16 @@ test "a tie refuses only the work that it affects" {
   expect reason_for(terms, entry("Bo", "design", 1)) is none
   expect reason_for(terms, entry("Ann", "build", 1)) is none
 }
+
+test "travel is rounded like other time, and then billed in part" {
+  terms = Agreement {
+    ..plain_agreement(),
+    increment: Increment { minutes: 30 },
+    travel_percent_billed: 25,
+  }
+
+  trip = price(terms, entry("Bo", "travel", 50))
+  expect (trip.time_fee, trip.fees.reduction(:travel), trip.fees.billed) == (120, 90, 30)
+  expect price(terms, entry("Bo", "design", 50)).fees.billed == 120
+  expect price(plain_agreement(), entry("Bo", "travel", 50)).fees.billed == 100
+}

@@ -4,6 +4,9 @@
 pub type Money = Decimal(2)
 pub type Amount = Money where it >= 0
 
+pub type Hundredths = Decimal(2)
+pub type Percent = Hundredths where 0 <= it <= 100
+
 pub type Minutes = Int where it >= 0
 
 // A total or a product doesn't fit in 64 bits.
@@ -24,4 +27,15 @@ pub fn fee_for(minutes: Minutes, hourly: Amount) -> Amount fails TooLarge {
 
 pub spec fn is_fee_for(fee: Amount, minutes: Int, hourly: Amount) -> Bool {
   -30 < fee.units * 60 - hourly.units * minutes <= 30
+}
+
+// Takes a percentage to the nearest cent. Half a cent rounds up.
+pub fn share(whole: Amount, percent: Percent) -> Amount {
+  claim result <= whole and is_share(result, whole, percent)
+
+  whole.mul_div(percent.units, 100_00, :half_up) else never
+}
+
+pub spec fn is_share(part: Money, whole: Amount, percent: Percent) -> Bool {
+  -50_00 < part.units * 100_00 - whole.units * percent.units <= 50_00
 }

@@ -22,6 +22,7 @@ pub fn plain_agreement() -> Agreement {
     phases: Map.of_pairs([("Discovery", Phase {}), ("Delivery", Phase {})]),
     tasks: Map.of_pairs([
       ("design", Task { phase: "Discovery" }),
+      ("travel", Task { phase: "Discovery", is_travel: true }),
       ("build", Task { phase: "Delivery" }),
     ]),
   }
