@@ -2,7 +2,7 @@
 
 import ./agreement { Agreement }
 import ./fees { Fees }
-import ./lines { Line }
+import ./lines { Line, Unpriced, WriteDown }
 import ./timesheet { Entry }
 
 // All that pricing worked out. It holds internal figures, so it isn't for the client's eyes.
@@ -11,20 +11,31 @@ pub data Bill { client: Text, currency: Text, phases: List<PhaseBill>, fees: Fee
 pub data PhaseId { project: Text, name: Text }
 pub data PhaseBill { id: PhaseId, lines: List<Line>, fees: Fees }
 
-pub fn price(terms: Agreement, entries: [Entry]) -> Bill {
+pub fn price(terms: Agreement, entries: [Entry], write_downs: [WriteDown] = []) -> Bill {
   claim if succeeds { result.follows(terms) and result.accounts_for(entries) }
 
-  price_merged(terms, timesheet.merge(entries))
+  price_merged(terms, timesheet.merge(entries), write_downs)
 }
 
 // This never sees the entries as they were typed, so how they were split can't affect the bill.
-fn price_merged(terms: Agreement, days: [Entry]) -> Bill {
+fn price_merged(terms: Agreement, days: [Entry], write_downs: [WriteDown]) -> Bill {
   claim if succeeds { result.follows(terms) and result.has_lines_for(days) }
 
   terms.check()
-  phases = bill_phases(days.map(day => lines.price(terms, day)))
+  phases = bill_phases(price_lines(terms, days, write_downs))
   total = fees.total(phases.map(phase => phase.fees))
   Bill { client: terms.client, currency: terms.currency, phases, fees: total }
+}
+
+fn price_lines(terms: Agreement, days: [Entry], write_downs: [WriteDown]) -> List<Line> {
+  // A write-down that matched nothing would leave the client paying what the firm meant to waive.
+  worked = Set.of(days.map(day => day.work))
+  if write_downs.first_where(write_down => not worked.has(write_down.work)) is some(stray) {
+    fail Unpriced { work: stray.work, reason: :written_down_without_time }
+  }
+
+  by_work = write_downs.group_by(write_down => write_down.work)
+  days.map(day => lines.price(terms, day, by_work.get(day.work) else []))
 }
 
 // Returns the phases by project, and then in the order that their work began.
@@ -109,9 +120,17 @@ pub spec fn recorded_minutes(phases: [PhaseBill]) -> Int {
 }
 
 // Any two ways of typing in the same time give the same bill.
-pub proof fn same_time_same_bill(terms: Agreement, a: [Entry], b: [Entry]) {
+pub proof fn same_time_same_bill(
+  terms: Agreement,
+  a: [Entry],
+  b: [Entry],
+  write_downs: [WriteDown],
+) {
   require timesheet.is_same_time(a, b)
-  claim if price(terms, a) returns bill_a and price(terms, b) returns bill_b { bill_a == bill_b }
+  claim if price(terms, a, write_downs) returns bill_a
+      and price(terms, b, write_downs) returns bill_b {
+    bill_a == bill_b
+  }
 
   if timesheet.merge(a) returns merged_a and timesheet.merge(b) returns merged_b {
     timesheet.same_time_merges_alike(a, b, merged_a, merged_b)

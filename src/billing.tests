@@ -1,4 +1,4 @@
-import ./samples { entry, plain_agreement, work }
+import ./samples { entry, plain_agreement, work, write_down }
 import ./timesheet { Increment }
 
 test "lines are grouped by project and phase" {
@@ -28,4 +28,31 @@ test "no work makes an empty bill" {
 test "the agreement is checked even if there's no work" {
   terms = Agreement { ..plain_agreement(), staff: Map() }
   expect price(terms, []) fails :unusable_rate(1)
+}
+
+test "write-downs come off their own daily task, and can take all of its fee" {
+  entries = [entry("Ann", "design", 30), entry("Bo", "design", 60), entry("Ann", "design", 30)]
+  bill = price(plain_agreement(), entries, [
+    write_down("Ann", "design", 200),
+    write_down("Ann", "design", 100),
+  ])
+  expect bill.phases[0].lines.map(line => line.fees.billed) == [0, 120]
+  expect bill.fees.reduction(:write_downs) == 300
+}
+
+test "a write-down is limited to what's left after the travel reduction" {
+  terms = Agreement { ..plain_agreement(), travel_percent_billed: 50 }
+  expect price(
+    terms,
+    [entry("Bo", "travel", 60)],
+    [write_down("Bo", "travel", 60.01)],
+  ) fails Unpriced { reason: :written_down_beyond(60), .. }
+}
+
+test "a write-down with no time to apply to is refused" {
+  expect price(
+    plain_agreement(),
+    [entry("Bo", "design", 60)],
+    [write_down("Ann", "design", 1)],
+  ) fails Unpriced { reason: :written_down_without_time, .. }
 }

@@ -6,6 +6,10 @@ import ./money { Amount, Minutes, Percent }
 import ./rates { Job }
 import ./timesheet { DailyTask, Entry }
 
+// An amount that the firm chooses not to bill. It belongs to a daily task and not to an entry, so
+// it doesn't matter how that task's time was split.
+pub data WriteDown { work: DailyTask, amount: Amount, reason: Text }
+
 pub data Line {
   work: DailyTask,
   role: Text,
@@ -14,13 +18,20 @@ pub data Line {
   billed_minutes: Minutes,
   hourly: Amount,
   time_fee: Amount,  // The billed minutes at the hourly rate, before anything is taken off.
+  write_downs: List<WriteDown>,
   fees: Fees,
 }
 
 pub data Unpriced { work: DailyTask, reason: Reason }
 
 // A tie gives the positions of two rates in the agreement, counting from 1.
-pub type Reason = unknown_person | unknown_task | no_rate | tied_rates(first: Int, second: Int)
+pub type Reason =
+  | unknown_person
+  | unknown_task
+  | no_rate
+  | tied_rates(first: Int, second: Int)
+  | written_down_beyond(fee: Amount)
+  | written_down_without_time
 
 Unpriced is Shown {
   fn text(self) -> Text {
@@ -29,6 +40,8 @@ Unpriced is Shown {
       :unknown_task => "the agreement has no such project and task"
       :no_rate => "no rate applies"
       :tied_rates(first, second) => "rates {first} and {second} are equally specific, but differ"
+      :written_down_beyond(fee) => "the write-downs are more than the fee of {fee}"
+      :written_down_without_time => "there's a write-down, but no time was recorded"
     }
 
     "{@work}: {why}"
@@ -36,10 +49,13 @@ Unpriced is Shown {
 }
 
 // `day` has to hold all of a daily task's minutes, or they would be rounded more than once.
-pub fn price(terms: Agreement, day: Entry) -> Line {
+// `write_downs` are those for this daily task.
+pub fn price(terms: Agreement, day: Entry, write_downs: [WriteDown] = []) -> Line {
   claim if succeeds {
     result.work == day.work and result.recorded_minutes == day.minutes and result.follows(terms)
   }
+
+  claim if succeeds { result.write_downs == write_downs }
 
   work = day.work
   person = terms.staff.get(work.person) else fail Unpriced { work, reason: :unknown_person }
@@ -53,6 +69,11 @@ pub fn price(terms: Agreement, day: Entry) -> Line {
     time_fee
   }
 
+  written_down = money.total(write_downs.map(write_down => write_down.amount))
+  if written_down > after_travel {
+    fail Unpriced { work, reason: :written_down_beyond(after_travel) }
+  }
+
   Line {
     work,
     role: person.role,
@@ -61,10 +82,12 @@ pub fn price(terms: Agreement, day: Entry) -> Line {
     billed_minutes,
     hourly,
     time_fee,
+    write_downs,
     fees: Fees(money.fee_for(day.minutes, person.standard_rate))
       .after(:rates, money.fee_for(day.minutes, hourly))
       .after(:rounding, time_fee)
-      .after(:travel, after_travel),
+      .after(:travel, after_travel)
+      .after(:write_downs, after_travel - written_down),
   }
 }
 
@@ -97,6 +120,7 @@ pub spec fn Line.follows(self, terms: Agreement) -> Bool {
     and terms.increment.rounds_to(@recorded_minutes, @billed_minutes)
     and money.is_fee_for(@fees.original, @recorded_minutes, person.standard_rate)
     and money.is_fee_for(@time_fee, @billed_minutes, @hourly)
-    and @fees.billed == @time_fee - @fees.reduction(:travel)
-    and money.is_share(@fees.billed, @time_fee, percent_billed)
+    and @fees.reduction(:write_downs) == @write_downs.sum(write_down => write_down.amount)
+    and @fees.billed == @time_fee - @fees.reduction(:travel) - @fees.reduction(:write_downs)
+    and money.is_share((@time_fee - @fees.reduction(:travel)).units, @time_fee, percent_billed)
 }

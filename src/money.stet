@@ -18,6 +18,14 @@ TooLarge is Shown {
 
 pub fn add(a: Amount, b: Amount) -> Amount fails TooLarge { a.checked_add(b) else fail TooLarge {} }
 
+pub fn total(amounts: [Amount]) -> Amount fails TooLarge {
+  claim if succeeds { result == amounts.sum() }
+
+  var sum: Amount = 0
+  for amount in amounts { sum = add(sum, amount) }
+  sum
+}
+
 // Prices time at an hourly rate, to the nearest cent. Half a cent rounds up.
 pub fn fee_for(minutes: Minutes, hourly: Amount) -> Amount fails TooLarge {
   claim if succeeds { is_fee_for(result, minutes, hourly) }
@@ -31,11 +39,11 @@ pub spec fn is_fee_for(fee: Amount, minutes: Int, hourly: Amount) -> Bool {
 
 // Takes a percentage to the nearest cent. Half a cent rounds up.
 pub fn share(whole: Amount, percent: Percent) -> Amount {
-  claim result <= whole and is_share(result, whole, percent)
+  claim result <= whole and is_share(result.units, whole, percent)
 
   whole.mul_div(percent.units, 100_00, :half_up) else never
 }
 
-pub spec fn is_share(part: Money, whole: Amount, percent: Percent) -> Bool {
-  -50_00 < part.units * 100_00 - whole.units * percent.units <= 50_00
+pub spec fn is_share(cents: Int, whole: Amount, percent: Percent) -> Bool {
+  -50_00 < cents * 100_00 - whole.units * percent.units <= 50_00
 }

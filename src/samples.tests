@@ -2,7 +2,8 @@
 
 import time
 import ./agreement { Agreement, Person, Phase, Project, Task }
-import ./money { Minutes }
+import ./lines { WriteDown }
+import ./money { Amount, Minutes }
 import ./rates { Rate }
 import ./timesheet { DailyTask, Entry }
 
@@ -14,6 +15,10 @@ pub fn work(person: Str, task: Str, day: Int = 2, project: Str = "Atlas") -> Dai
 
 pub fn entry(person: Str, task: Str, minutes: Minutes, day: Int = 2) -> Entry {
   Entry { work: work(person, task, day), minutes }
+}
+
+pub fn write_down(person: Str, task: Str, amount: Amount) -> WriteDown {
+  WriteDown { work: work(person, task), amount, reason: "learning curve" }
 }
 
 // Ann bills 300 an hour and Bo 120, by the minute, with nothing else taken off.
