@@ -3,13 +3,11 @@
 import ./agreement { Agreement }
 import ./fees { Fees }
 import ./lines { Line, Unpriced, WriteDown }
+import ./phases { PhaseBill, has_each_phase_once, phase_of, recorded_minutes }
 import ./timesheet { Entry }
 
 // All that pricing worked out. It holds internal figures, so it isn't for the client's eyes.
 pub data Bill { client: Text, currency: Text, phases: List<PhaseBill>, fees: Fees }
-
-pub data PhaseId { project: Text, name: Text }
-pub data PhaseBill { id: PhaseId, lines: List<Line>, fees: Fees }
 
 pub fn price(terms: Agreement, entries: [Entry], write_downs: [WriteDown] = []) -> Bill {
   claim if succeeds { result.follows(terms) and result.accounts_for(entries) }
@@ -22,9 +20,9 @@ fn price_merged(terms: Agreement, days: [Entry], write_downs: [WriteDown]) -> Bi
   claim if succeeds { result.follows(terms) and result.has_lines_for(days) }
 
   terms.check()
-  phases = bill_phases(price_lines(terms, days, write_downs))
-  total = fees.total(phases.map(phase => phase.fees))
-  Bill { client: terms.client, currency: terms.currency, phases, fees: total }
+  by_phase = phases.gather(price_lines(terms, days, write_downs))
+  total = fees.total(by_phase.map(phase => phase.fees))
+  Bill { client: terms.client, currency: terms.currency, phases: by_phase, fees: total }
 }
 
 fn price_lines(terms: Agreement, days: [Entry], write_downs: [WriteDown]) -> List<Line> {
@@ -38,42 +36,6 @@ fn price_lines(terms: Agreement, days: [Entry], write_downs: [WriteDown]) -> Lis
   days.map(day => lines.price(terms, day, by_work.get(day.work) else []))
 }
 
-// Returns the phases by project, and then in the order that their work began.
-fn bill_phases(priced: [Line]) -> List<PhaseBill> {
-  claim if succeeds {
-    every phase in result {
-      phase.adds_up() and phase.lines == priced.filter(line => phase_of(line) == phase.id)
-    }
-  }
-
-  claim if succeeds {
-    every line in priced {
-      any phase in result { phase.id == phase_of(line) }
-    }
-  }
-
-  claim if succeeds { has_each_phase_once(result) }
-  claim if succeeds {
-    recorded_minutes(result) == priced.sum(line => line.recorded_minutes)
-  }
-
-  groups = priced.group_by(phase_of)
-  proof sum_by_groups(priced, phase_of, groups, line => line.recorded_minutes)
-  phases = groups.map((id, group) => bill_phase(id, group))
-  prove recorded_minutes(phases) == priced.sum(line => line.recorded_minutes)
-  phases.sorted_by(phase => phase.id.project[..])
-}
-
-fn phase_of(line: Line) -> PhaseId { PhaseId { project: line.work.project, name: line.phase } }
-
-fn bill_phase(id: PhaseId, group: [Line]) -> PhaseBill {
-  claim if succeeds {
-    result.id == id and result.lines == group and result.adds_up()
-  }
-
-  PhaseBill { id, lines: group, fees: fees.total(group.map(line => line.fees)) }
-}
-
 // Each line is priced as agreed and is in its own phase, and the totals are those of their parts.
 pub spec fn Bill.follows(self, terms: Agreement) -> Bool {
   has_each_phase_once(@phases)
@@ -83,17 +45,6 @@ pub spec fn Bill.follows(self, terms: Agreement) -> Bool {
     })
     and @fees.original == @phases.sum(phase => phase.fees.original)
     and @fees.billed == @phases.sum(phase => phase.fees.billed)
-}
-
-pub spec fn PhaseBill.adds_up(self) -> Bool {
-  @fees.original == @lines.sum(line => line.fees.original)
-    and @fees.billed == @lines.sum(line => line.fees.billed)
-}
-
-pub spec fn has_each_phase_once(phases: [PhaseBill]) -> Bool {
-  every i in 0..phases.size {
-    every j in 0..i { phases[i].id != phases[j].id }
-  }
 }
 
 // Each line has all of its daily task's minutes, and together they have those of every entry.
@@ -113,10 +64,6 @@ spec fn Bill.has_lines_for(self, days: [Entry]) -> Bool {
       }
     }
   }
-}
-
-pub spec fn recorded_minutes(phases: [PhaseBill]) -> Int {
-  phases.sum(phase => phase.lines.sum(line => line.recorded_minutes))
 }
 
 // Any two ways of typing in the same time give the same bill.
