@@ -18,8 +18,17 @@ pub data Agreement {
 pub data Person { role: Text, standard_rate: Amount }
 
 pub data Project { phases: Map<Text, Phase>, tasks: Map<Text, Task> }
-pub data Phase {}
 pub data Task { phase: Text, is_travel: Bool = false }
+
+// A cap covers the whole life of a phase, so what earlier invoices billed counts toward it.
+pub data Phase { cap: Amount? = none, billed_before: Amount = 0 }
+
+// Returns the most that this invoice may bill, or none if there's no cap.
+pub fn Phase.room(self) -> Amount? { @cap.map(cap => max(cap - @billed_before, 0)) }
+
+pub fn Agreement.phase(self, project: Str, name: Str) -> read Phase? {
+  (try @projects.get(project)).phases.get(name)
+}
 
 pub fn Agreement.task_of(self, work: DailyTask) -> read Task? {
   (try @projects.get(work.project)).tasks.get(work.task)

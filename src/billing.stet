@@ -12,6 +12,15 @@ pub data Bill { client: Text, currency: Text, phases: List<PhaseBill>, fees: Fee
 pub fn price(terms: Agreement, entries: [Entry], write_downs: [WriteDown] = []) -> Bill {
   claim if succeeds { result.follows(terms) and result.accounts_for(entries) }
 
+  // No cap is exceeded. If earlier invoices already did that, this one adds nothing.
+  claim if succeeds {
+    every phase in result.phases {
+      if terms.phase(phase.id.project, phase.id.name) is some(agreed) and agreed.cap is some(cap) {
+        agreed.billed_before + phase.fees.billed <= cap or phase.fees.billed == 0
+      }
+    }
+  }
+
   price_merged(terms, timesheet.merge(entries), write_downs)
 }
 
@@ -20,7 +29,7 @@ fn price_merged(terms: Agreement, days: [Entry], write_downs: [WriteDown]) -> Bi
   claim if succeeds { result.follows(terms) and result.has_lines_for(days) }
 
   terms.check()
-  by_phase = phases.gather(price_lines(terms, days, write_downs))
+  by_phase = phases.gather(terms, price_lines(terms, days, write_downs))
   total = fees.total(by_phase.map(phase => phase.fees))
   Bill { client: terms.client, currency: terms.currency, phases: by_phase, fees: total }
 }
@@ -39,7 +48,7 @@ fn price_lines(terms: Agreement, days: [Entry], write_downs: [WriteDown]) -> Lis
 // Each line is priced as agreed and is in its own phase, and the totals are those of their parts.
 pub spec fn Bill.follows(self, terms: Agreement) -> Bool {
   has_each_phase_once(@phases)
-    and (every phase in @phases { phase.adds_up() })
+    and (every phase in @phases { phase.follows(terms) })
     and (every phase in @phases {
       every line in phase.lines { line.follows(terms) and phase_of(line) == phase.id }
     })

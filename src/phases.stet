@@ -1,16 +1,18 @@
-// Gathers priced lines into the phases of their projects.
+// Gathers priced lines into the phases of their projects, and holds each phase to its cap.
 
+import ./agreement { Agreement, Phase }
 import ./fees { Fees }
 import ./lines { Line }
 
 pub data PhaseId { project: Text, name: Text }
-pub data PhaseBill { id: PhaseId, lines: List<Line>, fees: Fees }
+pub data PhaseBill { id: PhaseId, terms: Phase, lines: List<Line>, fees: Fees }
 
-// Returns the phases by project, and then in the order that their work began.
-pub fn gather(priced: [Line]) -> List<PhaseBill> {
+// Returns the phases by project, and then in the order that their work began. The agreement has to
+// have passed its check.
+pub fn gather(terms: Agreement, priced: [Line]) -> List<PhaseBill> {
   claim if succeeds {
     every phase in result {
-      phase.adds_up() and phase.lines == priced.filter(line => phase_of(line) == phase.id)
+      phase.follows(terms) and phase.lines == priced.filter(line => phase_of(line) == phase.id)
     }
   }
 
@@ -27,24 +29,42 @@ pub fn gather(priced: [Line]) -> List<PhaseBill> {
 
   groups = priced.group_by(phase_of)
   proof sum_by_groups(priced, phase_of, groups, line => line.recorded_minutes)
-  bills = groups.map((id, group) => bill_phase(id, group))
+  spec entries = groups.entry_list()
+  bills = groups.entry_list().map(group => bill_phase(terms, group.key, group.value))
+  prove every i in 0..bills.size {
+    bills[i].id == entries[i].key
+      and identical(bills[i].lines, entries[i].value)
+      and bills[i].follows(terms)
+  }
+
   prove recorded_minutes(bills) == priced.sum(line => line.recorded_minutes)
   bills.sorted_by(phase => phase.id.project[..])
 }
 
 pub fn phase_of(line: Line) -> PhaseId { PhaseId { project: line.work.project, name: line.phase } }
 
-fn bill_phase(id: PhaseId, group: [Line]) -> PhaseBill {
+fn bill_phase(terms: Agreement, id: PhaseId, group: [Line]) -> PhaseBill {
   claim if succeeds {
-    result.id == id and result.lines == group and result.adds_up()
+    result.id == id and identical(result.lines, group) and result.follows(terms)
   }
 
-  PhaseBill { id, lines: group, fees: fees.total(group.map(line => line.fees)) }
+  phase = terms.phase(id.project, id.name) else panic("a checked agreement has each task's phase")
+  uncapped = fees.total(group.map(line => line.fees))
+  billed = if phase.room() is some(room) { min(uncapped.billed, room) } else { uncapped.billed }
+  PhaseBill { id, terms: phase, lines: group, fees: uncapped.after(:caps, billed) }
 }
 
-pub spec fn PhaseBill.adds_up(self) -> Bool {
-  @fees.original == @lines.sum(line => line.fees.original)
-    and @fees.billed == @lines.sum(line => line.fees.billed)
+// The phase bills what its lines come to, or all that its cap has left if that's less.
+pub spec fn PhaseBill.follows(self, terms: Agreement) -> Bool {
+  uncapped = @lines.sum(line => line.fees.billed)
+
+  terms.phase(@id.project, @id.name) is some(agreed)
+    and @terms == agreed
+    and @fees.original == @lines.sum(line => line.fees.original)
+    and match agreed.cap {
+      none => @fees.billed == uncapped
+      some(cap) => @fees.billed == min(uncapped, max(cap - agreed.billed_before, 0))
+    }
 }
 
 pub spec fn has_each_phase_once(phases: [PhaseBill]) -> Bool {
