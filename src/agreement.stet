@@ -3,6 +3,7 @@
 import ./money { Amount, Percent }
 import ./rates { Rate }
 import ./timesheet { DailyTask, Increment }
+import ./volume { Tier }
 
 pub data Agreement {
   client: Text,
@@ -12,6 +13,7 @@ pub data Agreement {
   rates: List<Rate>,
   increment: Increment = Increment {},
   travel_percent_billed: Percent = 100,
+  volume_discounts: List<Tier> = [],
 }
 
 // The standard rate is the firm's list price, which the report measures losses from.
@@ -38,6 +40,7 @@ pub fn Agreement.task_of(self, work: DailyTask) -> read Task? {
 pub type Mistake =
   | unknown_phase(project: Text, task: Text, phase: Text)
   | unusable_rate(number: Int)
+  | repeated_tier(above: Amount)
 
 Mistake is Shown {
   fn text(self) -> Text {
@@ -46,6 +49,7 @@ Mistake is Shown {
         "{project} / {task} is in the phase \"{phase}\", which the project doesn't have"
       :unusable_rate(number) =>
         "rate {number} can never apply: check its person, role, task and project"
+      :repeated_tier(above) => "two volume discounts both start above {above}"
     }
   }
 }
@@ -63,6 +67,12 @@ pub fn Agreement.check(self) fails Mistake {
 
   for at, rate in @rates {
     if not (@has_staff_for(rate) and @has_work_for(rate)) { fail :unusable_rate(at + 1) }
+  }
+
+  // With two percentages for one band, the discount would depend on which was listed last.
+  var thresholds = Set<Amount>()
+  for tier in @volume_discounts {
+    if not thresholds.add(tier.above) { fail :repeated_tier(tier.above) }
   }
 }
 

@@ -34,3 +34,9 @@ test "a task has to be in one of its own project's phases" {
   terms.projects["Borealis"].tasks["build"] = Task { phase: "Delivery" }
   expect terms.check() fails :unknown_phase("Borealis", "build", "Delivery")
 }
+
+test "two volume discounts can't start at the same amount" {
+  var terms = plain_agreement()
+  terms.volume_discounts = [Tier { above: 10, percent: 1 }, Tier { above: 10, percent: 2 }]
+  expect terms.check() fails :repeated_tier(10)
+}

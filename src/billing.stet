@@ -3,8 +3,10 @@
 import ./agreement { Agreement }
 import ./fees { Fees }
 import ./lines { Line, Unpriced, WriteDown }
+import ./money { Amount }
 import ./phases { PhaseBill, has_each_phase_once, phase_of, recorded_minutes }
 import ./timesheet { Entry }
+import ./volume
 
 // All that pricing worked out. It holds internal figures, so it isn't for the client's eyes.
 pub data Bill { client: Text, currency: Text, phases: List<PhaseBill>, fees: Fees }
@@ -30,7 +32,9 @@ fn price_merged(terms: Agreement, days: [Entry], write_downs: [WriteDown]) -> Bi
 
   terms.check()
   by_phase = phases.gather(terms, price_lines(terms, days, write_downs))
-  total = fees.total(by_phase.map(phase => phase.fees))
+  capped = fees.total(by_phase.map(phase => phase.fees))
+  discount = volume.discount(terms.volume_discounts, capped.billed)
+  total = capped.after(:volume, capped.billed - discount)
   Bill { client: terms.client, currency: terms.currency, phases: by_phase, fees: total }
 }
 
@@ -47,13 +51,15 @@ fn price_lines(terms: Agreement, days: [Entry], write_downs: [WriteDown]) -> Lis
 
 // Each line is priced as agreed and is in its own phase, and the totals are those of their parts.
 pub spec fn Bill.follows(self, terms: Agreement) -> Bool {
+  capped = Amount.of(@phases.sum(phase => phase.fees.billed)) else return false
+
   has_each_phase_once(@phases)
     and (every phase in @phases { phase.follows(terms) })
     and (every phase in @phases {
       every line in phase.lines { line.follows(terms) and phase_of(line) == phase.id }
     })
     and @fees.original == @phases.sum(phase => phase.fees.original)
-    and @fees.billed == @phases.sum(phase => phase.fees.billed)
+    and @fees.billed == capped - volume.discount(terms.volume_discounts, capped)
 }
 
 // Each line has all of its daily task's minutes, and together they have those of every entry.

@@ -1,5 +1,7 @@
+import ./agreement { Phase }
 import ./samples { entry, plain_agreement, work, write_down }
 import ./timesheet { Increment }
+import ./volume { Tier }
 
 test "lines are grouped by project and phase" {
   bill = price(plain_agreement(), [
@@ -55,4 +57,13 @@ test "a write-down with no time to apply to is refused" {
     [entry("Bo", "design", 60)],
     [write_down("Ann", "design", 1)],
   ) fails Unpriced { reason: :written_down_without_time, .. }
+}
+
+test "the volume discount is on all the phases together, after their caps" {
+  var terms = plain_agreement()
+  terms.projects["Atlas"].phases["Discovery"] = Phase { cap: 200 }
+  terms.volume_discounts = [Tier { above: 300, percent: 10 }]
+  bill = price(terms, [entry("Ann", "design", 60), entry("Ann", "build", 60)])
+  expect (bill.fees.reduction(:caps), bill.fees.reduction(:volume), bill.fees.billed)
+    == (100, 20, 480)
 }
