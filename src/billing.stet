@@ -1,18 +1,36 @@
 // The library's entry point, which turns an agreement and a period's records into a Bill.
 
 import ./agreement { Agreement }
+import ./expenses { Expense }
 import ./fees { Fees }
 import ./lines { Line, Unpriced, WriteDown }
 import ./money { Amount }
-import ./phases { PhaseBill, has_each_phase_once, phase_of, recorded_minutes }
-import ./timesheet { Entry }
+import ./phases { PhaseBill }
+import ./timesheet { DailyTask, Entry }
 import ./volume
 
 // All that pricing worked out. It holds internal figures, so it isn't for the client's eyes.
-pub data Bill { client: Text, currency: Text, phases: List<PhaseBill>, fees: Fees }
+pub data Bill {
+  client: Text,
+  currency: Text,
+  phases: List<PhaseBill>,
+  fees: Fees,
+  expenses: List<Expense>,
+  expense_total: Amount,
+  amount_due: Amount,
+}
 
-pub fn price(terms: Agreement, entries: [Entry], write_downs: [WriteDown] = []) -> Bill {
-  claim if succeeds { result.follows(terms) and result.accounts_for(entries) }
+pub fn price(
+  terms: Agreement,
+  entries: [Entry],
+  write_downs: [WriteDown] = [],
+  spent: [Expense] = [],
+) -> Bill {
+  claim if succeeds {
+    are_as_agreed(result.phases, terms) and result.adds_up(terms, spent)
+  }
+
+  claim if succeeds { account_for(result.phases, entries, write_downs) }
 
   // No cap is exceeded. If earlier invoices already did that, this one adds nothing.
   claim if succeeds {
@@ -23,22 +41,56 @@ pub fn price(terms: Agreement, entries: [Entry], write_downs: [WriteDown] = []) 
     }
   }
 
-  price_merged(terms, timesheet.merge(entries), write_downs)
+  terms.check()
+  total_up(terms, bill_work(terms, timesheet.merge(entries), write_downs), spent)
 }
 
 // This never sees the entries as they were typed, so how they were split can't affect the bill.
-fn price_merged(terms: Agreement, days: [Entry], write_downs: [WriteDown]) -> Bill {
-  claim if succeeds { result.follows(terms) and result.has_lines_for(days) }
+fn bill_work(terms: Agreement, days: [Entry], write_downs: [WriteDown]) -> List<PhaseBill> {
+  claim if succeeds { are_as_agreed(result, terms) }
+  claim if succeeds {
+    phases.recorded_minutes(result) == days.sum(day => day.minutes)
+  }
 
-  terms.check()
-  by_phase = phases.gather(terms, price_lines(terms, days, write_downs))
-  capped = fees.total(by_phase.map(phase => phase.fees))
-  discount = volume.discount(terms.volume_discounts, capped.billed)
-  total = capped.after(:volume, capped.billed - discount)
-  Bill { client: terms.client, currency: terms.currency, phases: by_phase, fees: total }
+  claim if succeeds {
+    every day in days { has_line_for(result, day.work) }
+  }
+
+  claim if succeeds {
+    every write_down in write_downs { has_line_for(result, write_down.work) }
+  }
+
+  claim if succeeds {
+    every phase in result {
+      every line in phase.lines {
+        line.has_its(write_downs) and any day in days {
+          day.work == line.work and day.minutes == line.recorded_minutes
+        }
+      }
+    }
+  }
+
+  phases.gather(terms, price_lines(terms, days, write_downs))
 }
 
 fn price_lines(terms: Agreement, days: [Entry], write_downs: [WriteDown]) -> List<Line> {
+  claim if succeeds {
+    every write_down in write_downs { timesheet.has_work(days, write_down.work) }
+  }
+
+  claim if succeeds {
+    result.sum(line => line.recorded_minutes) == days.sum(day => day.minutes)
+  }
+
+  claim if succeeds {
+    result.size == days.size and every at, line in result {
+      line.work == days[at].work
+        and line.recorded_minutes == days[at].minutes
+        and line.follows(terms)
+        and line.has_its(write_downs)
+    }
+  }
+
   // A write-down that matched nothing would leave the client paying what the firm meant to waive.
   worked = Set.of(days.map(day => day.work))
   if write_downs.first_where(write_down => not worked.has(write_down.work)) is some(stray) {
@@ -49,35 +101,61 @@ fn price_lines(terms: Agreement, days: [Entry], write_downs: [WriteDown]) -> Lis
   days.map(day => lines.price(terms, day, by_work.get(day.work) else []))
 }
 
-// Each line is priced as agreed and is in its own phase, and the totals are those of their parts.
-pub spec fn Bill.follows(self, terms: Agreement) -> Bool {
-  capped = Amount.of(@phases.sum(phase => phase.fees.billed)) else return false
+fn total_up(terms: Agreement, take by_phase: List<PhaseBill>, spent: [Expense]) -> Bill {
+  claim if succeeds {
+    identical(result.phases, old by_phase) and result.adds_up(terms, spent)
+  }
 
-  has_each_phase_once(@phases)
-    and (every phase in @phases { phase.follows(terms) })
-    and (every phase in @phases {
-      every line in phase.lines { line.follows(terms) and phase_of(line) == phase.id }
-    })
-    and @fees.original == @phases.sum(phase => phase.fees.original)
-    and @fees.billed == capped - volume.discount(terms.volume_discounts, capped)
-}
+  capped = fees.total(by_phase.map(phase => phase.fees))
+  discount = volume.discount(terms.volume_discounts, capped.billed)
+  total = capped.after(:volume, capped.billed - discount)
+  expense_total = expenses.total(terms, spent)
 
-// Each line has all of its daily task's minutes, and together they have those of every entry.
-pub spec fn Bill.accounts_for(self, entries: [Entry]) -> Bool {
-  recorded_minutes(@phases) == entries.sum(entry => entry.minutes) and every phase in @phases {
-    every line in phase.lines {
-      line.recorded_minutes == timesheet.minutes_on(entries, line.work)
-    }
+  Bill {
+    client: terms.client,
+    currency: terms.currency,
+    phases: by_phase,
+    fees: total,
+    expenses: spent.sorted_by(expense => expense.date),
+    expense_total,
+    amount_due: money.add(total.billed, expense_total),
   }
 }
 
-spec fn Bill.has_lines_for(self, days: [Entry]) -> Bool {
-  recorded_minutes(@phases) == days.sum(day => day.minutes) and every phase in @phases {
-    every line in phase.lines {
-      any day in days {
-        day.work == line.work and day.minutes == line.recorded_minutes
+// Each phase appears once and keeps to its cap, and holds only its own lines, priced as agreed.
+pub spec fn are_as_agreed(bills: [PhaseBill], terms: Agreement) -> Bool {
+  phases.has_each_phase_once(bills) and every phase in bills {
+    phase.follows(terms)
+      and every line in phase.lines { line.follows(terms) and phases.phase_of(line) == phase.id }
+  }
+}
+
+// The totals are those of the phases, less the volume discount, plus the expenses at cost.
+pub spec fn Bill.adds_up(self, terms: Agreement, spent: [Expense]) -> Bool {
+  capped = Amount.of(@phases.sum(phase => phase.fees.billed)) else return false
+
+  @fees.original == @phases.sum(phase => phase.fees.original)
+    and @fees.billed == capped - volume.discount(terms.volume_discounts, capped)
+    and @amount_due == @fees.billed + spent.sum(expense => expense.amount)
+}
+
+// Every record has a line, each line has all of its daily task's minutes and write-downs, and the
+// lines have no more minutes than the entries do.
+pub spec fn account_for(bills: [PhaseBill], entries: [Entry], write_downs: [WriteDown]) -> Bool {
+  (every entry in entries { has_line_for(bills, entry.work) })
+    and (every write_down in write_downs { has_line_for(bills, write_down.work) })
+    and phases.recorded_minutes(bills) == entries.sum(entry => entry.minutes)
+    and every phase in bills {
+      every line in phase.lines {
+        line.recorded_minutes == timesheet.minutes_on(entries, line.work)
+          and line.has_its(write_downs)
       }
     }
+}
+
+pub spec fn has_line_for(bills: [PhaseBill], work: DailyTask) -> Bool {
+  any phase in bills {
+    any line in phase.lines { line.work == work }
   }
 }
 
@@ -87,10 +165,11 @@ pub proof fn same_time_same_bill(
   a: [Entry],
   b: [Entry],
   write_downs: [WriteDown],
+  spent: [Expense],
 ) {
   require timesheet.is_same_time(a, b)
-  claim if price(terms, a, write_downs) returns bill_a
-      and price(terms, b, write_downs) returns bill_b {
+  claim if price(terms, a, write_downs, spent) returns bill_a
+      and price(terms, b, write_downs, spent) returns bill_b {
     bill_a == bill_b
   }
 

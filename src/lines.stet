@@ -110,6 +110,8 @@ fn job_for(work: DailyTask, role: Str) -> Job {
 
 // The line is priced as the agreement says.
 pub spec fn Line.follows(self, terms: Agreement) -> Bool {
+  opaque
+
   person = terms.staff.get(@work.person) else return false
   task = terms.task_of(@work) else return false
   percent_billed: Percent = if task.is_travel { terms.travel_percent_billed } else { 100 }
@@ -123,4 +125,8 @@ pub spec fn Line.follows(self, terms: Agreement) -> Bool {
     and @fees.reduction(:write_downs) == @write_downs.sum(write_down => write_down.amount)
     and @fees.billed == @time_fee - @fees.reduction(:travel) - @fees.reduction(:write_downs)
     and money.is_share((@time_fee - @fees.reduction(:travel)).units, @time_fee, percent_billed)
+}
+
+pub spec fn Line.has_its(self, all: [WriteDown]) -> Bool {
+  @write_downs == all.filter(write_down => write_down.work == @work)
 }

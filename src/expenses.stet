@@ -1,0 +1,26 @@
+// Expenses, which are passed on at cost. Caps and discounts apply only to fees.
+
+import time
+import ./agreement { Agreement }
+import ./money { Amount }
+
+pub data Expense { date: time.Date, project: Text, description: Text, amount: Amount }
+
+pub data UnknownProject { expense: Expense }
+
+UnknownProject is Shown {
+  fn text(self) -> Text {
+    "the expense of {@expense.amount} on {@expense.date}: the agreement has no project \"{@expense.project}\""
+  }
+}
+
+// Refuses an expense from a project outside the agreement, since it may be another client's.
+pub fn total(terms: Agreement, spent: [Expense]) -> Amount {
+  claim if succeeds { result == spent.sum(expense => expense.amount) }
+
+  if spent.first_where(expense => not terms.projects.has(expense.project)) is some(expense) {
+    fail UnknownProject { expense }
+  }
+
+  money.total(spent.map(expense => expense.amount))
+}
