@@ -5,6 +5,11 @@ import ./fees { Fees }
 import ./lines { Line }
 
 pub data PhaseId { project: Text, name: Text }
+
+pub PhaseId is Shown {
+  fn text(self) -> Text { "{@project} / {@name}" }
+}
+
 pub data PhaseBill { id: PhaseId, terms: Phase, lines: List<Line>, fees: Fees }
 
 // Returns the phases by project, and then in the order that their work began. The agreement has to

@@ -2,10 +2,13 @@
 
 import time
 import ./agreement { Agreement, Person, Phase, Project, Task }
+import ./billing { Bill }
+import ./expenses { Expense }
 import ./lines { WriteDown }
 import ./money { Amount, Minutes }
 import ./rates { Rate }
-import ./timesheet { DailyTask, Entry }
+import ./timesheet { DailyTask, Entry, Increment }
+import ./volume { Tier }
 
 pub fn march(day: Int) -> time.Date { time.Date.of(2026, 3, day) else panic("not a day in March") }
 
@@ -47,4 +50,23 @@ pub fn plain_agreement() -> Agreement {
     projects: Map.of_pairs([("Atlas", atlas), ("Borealis", borealis)]),
     rates: [Rate { hourly: 300, role: "partner" }, Rate { hourly: 120, role: "analyst" }],
   }
+}
+
+// Each step of pricing changes this bill.
+pub fn full_bill(standard_rate: Amount = 360, reason: Str = "learning curve") -> Bill {
+  var terms = Agreement {
+    ..plain_agreement(),
+    increment: Increment { minutes: 15 },
+    travel_percent_billed: 50,
+    volume_discounts: [Tier { above: 1000, percent: 10 }],
+  }
+
+  terms.staff["Ann"].standard_rate = standard_rate
+  terms.projects["Atlas"].phases["Discovery"] = Phase { cap: 2000, billed_before: 1500 }
+  billing.price(
+    terms,
+    [entry("Ann", "design", 110), entry("Bo", "travel", 90), entry("Bo", "build", 480, day: 3)],
+    [WriteDown { ..write_down("Ann", "design", 40), reason }],
+    [Expense { date: march(2), project: "Atlas", description: "Train", amount: 80.25 }],
+  )
 }
