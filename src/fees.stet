@@ -3,13 +3,13 @@
 import ./money { Amount, Money, TooLarge }
 
 // The steps, in the order that they're taken.
-pub table Step | title: Str {
-  rates        | "Negotiated rates"
-  rounding     | "Billing increments"
-  travel       | "Travel time"
-  write_downs  | "Write-downs"
-  caps         | "Phase caps"
-  volume       | "Volume discount"
+pub table Step | title: Str           | column: Str {
+  rates        | "Negotiated rates"   | "Rates"
+  rounding     | "Billing increments" | "Increments"
+  travel       | "Travel time"        | "Travel"
+  write_downs  | "Write-downs"        | "Write-downs"
+  caps         | "Phase caps"         | "Caps"
+  volume       | "Volume discount"    | "Volume"
 }
 
 pub type Fees { pub readonly original: Amount, pub readonly billed: Amount, by_step: [Money; 6] }

@@ -8,7 +8,7 @@ pub data DailyTask { date: time.Date, person: Text, project: Text, task: Text }
 
 pub DailyTask is Ordered
 
-DailyTask is Shown {
+pub DailyTask is Shown {
   fn text(self) -> Text { "{@person} on {@date}, {@project} / {@task}" }
 }
 

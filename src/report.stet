@@ -1,0 +1,99 @@
+// The firm's internal report of the revenue that each step gave away, and where.
+
+import unicode
+import ./billing { Bill }
+import ./display { amount, duration }
+import ./fees { Fees, Step }
+import ./phases { PhaseBill }
+
+pub fn render(bill: Bill) -> Text {
+  [
+    "{display.heading("Internal revenue report", bill)}\n",
+    summary(bill.fees),
+    breakdown(bill),
+    caps(bill.phases),
+    write_downs(bill.phases),
+  ]
+    .filter(section => not section.is_empty())
+    .join("\n")
+}
+
+fn summary(total: Fees) -> Text {
+  var rows: List<List<Text>> = [["Original fees, at standard rates", amount(total.original)]]
+  for step in Step.all {
+    given = total.reduction(step)
+    rows.push([
+      "  {step.title}",
+      amount(given.abs()),
+      if given < 0 { "gained" } else if given > 0 { "given away" } else { "" },
+    ])
+  }
+
+  rows.push(["Billed fees", amount(total.billed)])
+  unicode.format_table(rows, [:left, :right])
+}
+
+// A cap belongs to a phase and a discount to the whole bill, so neither is spread over the lines.
+fn breakdown(bill: Bill) -> Text {
+  header: List<Text> = ["Given away (a gain is negative)", "Recorded", "Original"]
+  var rows: List<List<Text>> = [header + Step.all.map(step => Text(step.column)) + ["Billed"]]
+  for phase in bill.phases {
+    rows.push(["{phase.id}"])
+    for line in phase.lines {
+      label = "  {line.work.date}  {line.work.person}: {line.work.task}"
+      rows.push(fee_row(label, duration(line.recorded_minutes), line.fees))
+    }
+
+    rows.push(fee_row("  Phase total", "", phase.fees))
+  }
+
+  rows.push(fee_row("Total", "", bill.fees))
+  figure_table(rows)
+}
+
+fn fee_row(label: Str, time: Str, figures: Fees) -> List<Text> {
+  var row: List<Text> = [label, time, amount(figures.original)]
+  for step in Step.all {
+    given = figures.reduction(step)
+    row.push(if given == 0 { "-" } else { amount(given) })
+  }
+
+  row + [amount(figures.billed)]
+}
+
+fn caps(bills: [PhaseBill]) -> Text {
+  var rows: List<List<Text>> = [["Capped phases", "Cap", "Billed before", "This invoice", "Left"]]
+  for phase in bills {
+    (some(cap), some(room)) = (phase.terms.cap, phase.terms.room()) else continue
+    billed = phase.fees.billed
+    rows.push([
+      "  {phase.id}",
+      amount(cap),
+      amount(phase.terms.billed_before),
+      amount(billed),
+      amount(room - billed),
+    ])
+  }
+
+  if rows.size == 1 { "" } else { figure_table(rows) }
+}
+
+fn write_downs(bills: [PhaseBill]) -> Text {
+  var rows = List<List<Text>>()
+  for phase in bills {
+    for line in phase.lines {
+      for write_down in line.write_downs {
+        rows.push(["  {line.work}", amount(write_down.amount), write_down.reason])
+      }
+    }
+  }
+
+  if rows.is_empty() { "" } else { "Write-downs\n{unicode.format_table(rows, [:left, :right])}" }
+}
+
+// The first row is the header. Each row has a label, and then figures.
+fn figure_table(rows: [List<Text>]) -> Text {
+  var alignments = List.filled(rows[0].size, unicode.Align.right)
+  alignments[0] = :left
+  unicode.format_table(rows, alignments)
+}
