@@ -1,5 +1,6 @@
 // What a client has negotiated, with the people and tasks that it covers.
 
+import json { Json }
 import ./money { Amount, Percent }
 import ./rates { Rate }
 import ./timesheet { DailyTask, Increment }
@@ -15,6 +16,8 @@ pub data Agreement {
   travel_percent_billed: Percent = 100,
   volume_discounts: List<Tier> = [],
 }
+
+pub Agreement is Json
 
 // The standard rate is the firm's list price, which the report measures losses from.
 pub data Person { role: Text, standard_rate: Amount }

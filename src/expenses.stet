@@ -1,10 +1,12 @@
 // Expenses, which are passed on at cost. Caps and discounts apply only to fees.
 
+import csv
 import time
 import ./agreement { Agreement }
 import ./money { Amount }
 
 pub data Expense { date: time.Date, project: Text, description: Text, amount: Amount }
+pub Expense is csv.Csv
 
 pub data UnknownProject { expense: Expense }
 

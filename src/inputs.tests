@@ -1,0 +1,82 @@
+import ./samples { entry, march, plain_agreement, write_down }
+
+const terms = """
+  \{
+    "client": "Acme", "currency": "USD",
+    "staff": \{
+      "Ann": \{"role": "partner", "standard_rate": 360},
+      "Bo": \{"role": "analyst", "standard_rate": "120.00"}
+    },
+    "projects": \{
+      "Atlas": \{
+        "phases": \{"Discovery": \{}, "Delivery": \{}},
+        "tasks": \{
+          "design": \{"phase": "Discovery"},
+          "travel": \{"phase": "Discovery", "is_travel": true},
+          "build": \{"phase": "Delivery"}
+        }
+      },
+      "Borealis": \{"phases": \{"Discovery": \{}}, "tasks": \{"design": \{"phase": "Discovery"}}}
+    },
+    "rates": [\{"role": "partner", "hourly": 300}, \{"role": "analyst", "hourly": 120}]
+  }
+  """
+
+fn agreement_error(good: Str, bad: Str) -> Text {
+  _ = read_agreement(terms.replace(good, bad)) catch e { return "{e}" }
+  "accepted"
+}
+
+fn entry_error(row: Str) -> Text {
+  _ = read_entries("date,person,project,task,minutes\n{row}") catch e { return "{e}" }
+  "accepted"
+}
+
+test "an agreement is read, with defaults for what it leaves out" {
+  expect read_agreement(terms) == plain_agreement()
+}
+
+test "a mistake in an agreement is refused, with its place" {
+  expect [
+    agreement_error(`"Delivery": {}`, `"Delivery": {"cpa": 5}`),
+    agreement_error("300", "-300"),
+    agreement_error("300", "300.005"),
+    agreement_error(`"Bo"`, `"Ann"`),
+    agreement_error(`"rates"`, `"increment": {"minutes": 0}, "rates"`),
+    agreement_error(`"rates"`, `"travel_percent_billed": 101, "rates"`),
+  ]
+    == [
+      `"projects.Atlas.phases.Delivery.cpa": line 9: cpa isn't allowed here. Did you mean cap?`,
+      `"rates[0].hourly": must be at least 0`,
+      `"rates[0].hourly": must have at most 2 digits after the point`,
+      `"staff.Ann": appears twice`,
+      `"increment.minutes": must be at least 1`,
+      `"travel_percent_billed": must be 0 to 100`,
+    ]
+}
+
+test "records are read by column name, and other columns are ignored" {
+  expect read_entries(
+    "person,date,project,task,minutes,note\nAnn, 2026-03-02,Atlas,design ,5,a call"
+  ) == [entry("Ann", "design", 5)]
+  expect read_write_downs(
+    "date,person,project,task,amount,reason\n2026-03-02,Bo,Atlas,build,9.5,learning curve"
+  ) == [write_down("Bo", "build", 9.50)]
+  expect read_expenses("date,project,description,amount\n2026-03-02,Atlas,\"Train, return\",80")
+    == [Expense { date: march(2), project: "Atlas", description: "Train, return", amount: 80 }]
+}
+
+test "a mistake in a record is refused, with its line" {
+  expect [
+    entry_error("2026-02-30,Ann,Atlas,design,5"),
+    entry_error("2026-03-02,Ann,Atlas,design,-5"),
+    entry_error("2026-03-02,Ann,Atlas,design,1.5"),
+    entry_error("2026-03-02,Ann,Atlas,design"),
+  ]
+    == [
+      "date: must be a date, such as 2026-01-02, on line 2",
+      "minutes: must be at least 0, on line 2",
+      "minutes: must be a whole number, on line 2",
+      "a row has a different number of cells than the header, on line 2",
+    ]
+}
