@@ -1,4 +1,4 @@
-// The library's entry point, which turns an agreement and a period's records into a Bill.
+// Turns an agreement and a period's records into a Bill.
 
 import ./agreement { Agreement }
 import ./expenses { Expense }

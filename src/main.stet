@@ -3,10 +3,7 @@
 import cli
 import io
 import system
-import ./billing { Bill }
-import ./inputs
-import ./invoice
-import ./report
+import /billable { Bill }
 
 type Document = invoice | report
 
@@ -29,7 +26,7 @@ const refused = 1
 const unreadable = 2
 const output_lost = 3
 
-fn load<T: Owned>(file: cli.File, parse: fn(Str) -> T fails inputs.Malformed) -> T fails Failure {
+fn load<T: Owned>(file: cli.File, parse: fn(Str) -> T fails billable.Malformed) -> T fails Failure {
   text = io.read_text(file.path()) catch e {
     fail Failure { exit_code: unreadable, message: "{file}: {e.reason}" }
   }
@@ -38,11 +35,11 @@ fn load<T: Owned>(file: cli.File, parse: fn(Str) -> T fails inputs.Malformed) ->
 }
 
 fn price(options: Options) -> Bill fails Failure {
-  terms = load(options.agreement, inputs.read_agreement)
-  entries = load(options.time, inputs.read_entries)
-  write_downs = options.write_downs.map(file => load(file, inputs.read_write_downs)) else []
-  spent = options.expenses.map(file => load(file, inputs.read_expenses)) else []
-  billing.price(terms, entries, write_downs, spent) catch e {
+  terms = load(options.agreement, billable.read_agreement)
+  entries = load(options.time, billable.read_entries)
+  write_downs = options.write_downs.map(file => load(file, billable.read_write_downs)) else []
+  spent = options.expenses.map(file => load(file, billable.read_expenses)) else []
+  billable.price(terms, entries, write_downs, spent) catch e {
     fail Failure { exit_code: refused, message: "{e}" }
   }
 }
@@ -54,8 +51,8 @@ fn main() -> u8 {
   }
 
   text = match options.document {
-    :invoice => invoice.render(bill)
-    :report => report.render(bill)
+    :invoice => billable.client_invoice(bill)
+    :report => billable.internal_report(bill)
   }
 
   io.write_stdout(text) catch e {
