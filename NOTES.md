@@ -15,3 +15,17 @@ SPEC.md is a brief, so these were decided here. Each changes what a client pays 
 4. No phase is billed beyond its cap.
 5. Every recorded minute is counted once, and no reduction takes a fee below zero.
 6. The client's invoice shows nothing internal: no standard rate, and no reason for a write-down.
+
+## Other rules
+- Entries merge when their date, person, project and task are all the same. A person has one role and a task has one phase, both from the agreement, so nothing else can keep two entries apart.
+- Names are matched exactly, apart from spaces around a CSV cell. A person, project or task that the agreement doesn't list is refused, as is an expense for an unlisted project.
+- An agreement is refused if it has an unknown field, a rate that could never apply, a task in a phase that its project lacks, or two volume discounts with one threshold.
+- A tie is an error only if some entry's rate depends on it.
+- Money has two decimal places in any currency, and input with more is refused. Each line's fee, each travel share and the volume discount are rounded to the nearest cent, with half a cent going up. With `nearest`, half an increment goes up too.
+- Minutes are whole. Negative minutes and amounts are refused, and so are totals that don't fit in 64 bits.
+- A daily task with no minutes gets a line for nothing. There's no minimum charge, and no tax.
+- Write-downs are refused if they come to more than their line's fee after the travel reduction, or if no time was recorded for their daily task. The client sees them as a "Courtesy reduction".
+- Nothing is remembered between invoices. For the next one, add each "Phase total" to that phase's `billed_before`. So the volume discount doesn't free any of a cap.
+- If `billed_before` is already over the cap, the phase bills nothing, and nothing is refunded.
+- Phases are listed by project name, and then by when their work began. One with no time in this period isn't listed.
+- Other columns in a CSV are ignored, so an entry's note doesn't reach the invoice.
