@@ -2,7 +2,7 @@
 
 import ./agreement { Agreement }
 import ./expenses { Expense }
-import ./fees { Fees }
+import ./fees { Fees, Step }
 import ./lines { Line, Unpriced, WriteDown }
 import ./money { Amount }
 import ./phases { PhaseBill }
@@ -102,6 +102,7 @@ fn price_lines(terms: Agreement, days: [Entry], write_downs: [WriteDown]) -> Lis
 }
 
 fn total_up(terms: Agreement, take by_phase: List<PhaseBill>, spent: [Expense]) -> Bill {
+  proved require every phase in by_phase { phase.fees.reduction(:volume) == 0 }
   claim if succeeds {
     identical(result.phases, old by_phase) and result.adds_up(terms, spent)
   }
@@ -130,12 +131,17 @@ pub spec fn are_as_agreed(bills: [PhaseBill], terms: Agreement) -> Bool {
   }
 }
 
-// The totals are those of the phases, less the volume discount, plus the expenses at cost.
+// The totals are those of the phases, step by step, less the volume discount, plus the expenses at
+// cost.
 pub spec fn Bill.adds_up(self, terms: Agreement, spent: [Expense]) -> Bool {
   capped = Amount.of(@phases.sum(phase => phase.fees.billed)) else return false
 
   @fees.original == @phases.sum(phase => phase.fees.original)
     and @fees.billed == capped - volume.discount(terms.volume_discounts, capped)
+    and @fees.reduction(:volume) == volume.discount(terms.volume_discounts, capped)
+    and every step: Step {
+      step is :volume or @fees.reduction(step) == @phases.sum(phase => phase.fees.reduction(step))
+    }
     and @amount_due == @fees.billed + spent.sum(expense => expense.amount)
 }
 

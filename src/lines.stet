@@ -108,23 +108,29 @@ fn job_for(work: DailyTask, role: Str) -> Job {
   Job { person: work.person, role, task: work.task, project: work.project }
 }
 
-// The line is priced as the agreement says.
+// The line is priced as the agreement says, and each step is charged with just what it changed.
 pub spec fn Line.follows(self, terms: Agreement) -> Bool {
   opaque
 
   person = terms.staff.get(@work.person) else return false
   task = terms.task_of(@work) else return false
   percent_billed: Percent = if task.is_travel { terms.travel_percent_billed } else { 100 }
+  after_rates = @fees.original.units - @fees.reduction(:rates).units
+  after_travel = @time_fee.units - @fees.reduction(:travel).units
 
   @role == person.role
     and @phase == task.phase
     and rates.is_agreed(@hourly, terms.rates, job_for(@work, @role))
     and terms.increment.rounds_to(@recorded_minutes, @billed_minutes)
-    and money.is_fee_for(@fees.original, @recorded_minutes, person.standard_rate)
-    and money.is_fee_for(@time_fee, @billed_minutes, @hourly)
+    and money.is_fee_for(@fees.original.units, @recorded_minutes, person.standard_rate)
+    and money.is_fee_for(after_rates, @recorded_minutes, @hourly)
+    and money.is_fee_for(@time_fee.units, @billed_minutes, @hourly)
+    and @fees.reduction(:rounding).units == after_rates - @time_fee.units
+    and money.is_share(after_travel, @time_fee, percent_billed)
     and @fees.reduction(:write_downs) == @write_downs.sum(write_down => write_down.amount)
-    and @fees.billed == @time_fee - @fees.reduction(:travel) - @fees.reduction(:write_downs)
-    and money.is_share((@time_fee - @fees.reduction(:travel)).units, @time_fee, percent_billed)
+    and @fees.billed.units == after_travel - @fees.reduction(:write_downs).units
+    and @fees.reduction(:caps) == 0
+    and @fees.reduction(:volume) == 0
 }
 
 pub spec fn Line.has_its(self, all: [WriteDown]) -> Bool {

@@ -28,13 +28,13 @@ pub fn total(amounts: [Amount]) -> Amount fails TooLarge {
 
 // Prices time at an hourly rate, to the nearest cent. Half a cent rounds up.
 pub fn fee_for(minutes: Minutes, hourly: Amount) -> Amount fails TooLarge {
-  claim if succeeds { is_fee_for(result, minutes, hourly) }
+  claim if succeeds { is_fee_for(result.units, minutes, hourly) }
 
   hourly.mul_div(minutes, 60, :half_up) else fail TooLarge {}
 }
 
-pub spec fn is_fee_for(fee: Amount, minutes: Int, hourly: Amount) -> Bool {
-  -30 < fee.units * 60 - hourly.units * minutes <= 30
+pub spec fn is_fee_for(cents: Int, minutes: Int, hourly: Amount) -> Bool {
+  -30 < cents * 60 - hourly.units * minutes <= 30
 }
 
 // Takes a percentage to the nearest cent. Half a cent rounds up.

@@ -1,7 +1,7 @@
 // Gathers priced lines into the phases of their projects, and holds each phase to its cap.
 
 import ./agreement { Agreement, Phase }
-import ./fees { Fees }
+import ./fees { Fees, Step }
 import ./lines { Line }
 
 pub data PhaseId { project: Text, name: Text }
@@ -15,6 +15,7 @@ pub data PhaseBill { id: PhaseId, terms: Phase, lines: List<Line>, fees: Fees }
 // Returns the phases by project, and then in the order that their work began. The agreement has to
 // have passed its check.
 pub fn gather(terms: Agreement, priced: [Line]) -> List<PhaseBill> {
+  proved require are_uncapped(priced)
   claim if succeeds {
     every phase in result {
       phase.follows(terms) and phase.lines == priced.filter(line => phase_of(line) == phase.id)
@@ -49,6 +50,7 @@ pub fn gather(terms: Agreement, priced: [Line]) -> List<PhaseBill> {
 pub fn phase_of(line: Line) -> PhaseId { PhaseId { project: line.work.project, name: line.phase } }
 
 fn bill_phase(terms: Agreement, id: PhaseId, group: [Line]) -> PhaseBill {
+  proved require are_uncapped(group)
   claim if succeeds {
     result.id == id and identical(result.lines, group) and result.follows(terms)
   }
@@ -59,7 +61,8 @@ fn bill_phase(terms: Agreement, id: PhaseId, group: [Line]) -> PhaseBill {
   PhaseBill { id, terms: phase, lines: group, fees: uncapped.after(:caps, billed) }
 }
 
-// The phase bills what its lines come to, or all that its cap has left if that's less.
+// The phase bills what its lines come to, or all that its cap has left if that's less. The
+// difference is put down to the cap, and each other step gave away what it did on the lines.
 pub spec fn PhaseBill.follows(self, terms: Agreement) -> Bool {
   uncapped = @lines.sum(line => line.fees.billed)
 
@@ -70,6 +73,18 @@ pub spec fn PhaseBill.follows(self, terms: Agreement) -> Bool {
       none => @fees.billed == uncapped
       some(cap) => @fees.billed == min(uncapped, max(cap - agreed.billed_before, 0))
     }
+    and @fees.reduction(:caps) == uncapped - @fees.billed
+    and @fees.reduction(:volume) == 0
+    and every step: Step {
+      step is :caps or @fees.reduction(step) == @lines.sum(line => line.fees.reduction(step))
+    }
+}
+
+// No cap or volume discount has been taken off these lines.
+spec fn are_uncapped(priced: [Line]) -> Bool {
+  every line in priced {
+    line.fees.reduction(:caps) == 0 and line.fees.reduction(:volume) == 0
+  }
 }
 
 pub spec fn has_each_phase_once(phases: [PhaseBill]) -> Bool {
