@@ -31,6 +31,7 @@ pub fn price(
   }
 
   claim if succeeds { account_for(result.phases, entries, write_downs) }
+  claim if succeeds { result.is_for(terms) and result.lists(spent) }
 
   // No cap is exceeded. If earlier invoices already did that, this one adds nothing.
   claim if succeeds {
@@ -107,6 +108,8 @@ fn total_up(terms: Agreement, take by_phase: List<PhaseBill>, spent: [Expense]) 
     identical(result.phases, old by_phase) and result.adds_up(terms, spent)
   }
 
+  claim if succeeds { result.is_for(terms) and result.lists(spent) }
+
   capped = fees.total(by_phase.map(phase => phase.fees))
   discount = volume.discount(terms.volume_discounts, capped.billed)
   total = capped.after(:volume, capped.billed - discount)
@@ -143,6 +146,18 @@ pub spec fn Bill.adds_up(self, terms: Agreement, spent: [Expense]) -> Bool {
       step is :volume or @fees.reduction(step) == @phases.sum(phase => phase.fees.reduction(step))
     }
     and @amount_due == @fees.billed + spent.sum(expense => expense.amount)
+}
+
+pub spec fn Bill.is_for(self, terms: Agreement) -> Bool {
+  @client == terms.client and @currency == terms.currency
+}
+
+// The bill lists each expense once, by date, and charges just what it lists.
+pub spec fn Bill.lists(self, spent: [Expense]) -> Bool {
+  is_permutation(@expenses, spent)
+    and (every at in 1..@expenses.size { @expenses[at - 1].date <= @expenses[at].date })
+    and @expense_total == @expenses.sum(expense => expense.amount)
+    and @amount_due == @fees.billed + @expense_total
 }
 
 // Every record has a line, each line has all of its daily task's minutes and write-downs, and the
