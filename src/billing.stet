@@ -180,7 +180,7 @@ pub spec fn has_line_for(bills: [PhaseBill], work: DailyTask) -> Bool {
   }
 }
 
-// Any two ways of typing in the same time give the same bill.
+// Any two ways of typing in the same time give the same bill, or the same refusal.
 pub proof fn same_time_same_bill(
   terms: Agreement,
   a: [Entry],
@@ -194,6 +194,18 @@ pub proof fn same_time_same_bill(
     bill_a == bill_b
   }
 
+  // It never happens that one is priced and the other refused.
+  claim if price(terms, a, write_downs, spent) returns _
+      and price(terms, b, write_downs, spent) fails {
+    false
+  }
+
+  claim if price(terms, a, write_downs, spent) fails refusal_a
+      and price(terms, b, write_downs, spent) fails refusal_b {
+    refusal_a == refusal_b
+  }
+
+  timesheet.same_time_overflows_alike(a, b)
   if timesheet.merge(a) returns merged_a and timesheet.merge(b) returns merged_b {
     timesheet.same_time_merges_alike(a, b, merged_a, merged_b)
   }

@@ -1,4 +1,6 @@
 import ./agreement { Phase }
+import ./money { TooLarge }
+import ./rates { Rate }
 import ./samples { entry, plain_agreement, work, write_down }
 import ./timesheet { Increment }
 import ./volume { Tier }
@@ -66,4 +68,14 @@ test "the volume discount is on all the phases together, after their caps" {
   bill = price(terms, [entry("Ann", "design", 60), entry("Ann", "build", 60)])
   expect (bill.fees.reduction(:caps), bill.fees.reduction(:volume), bill.fees.billed)
     == (100, 20, 480)
+}
+
+test "the longest day that fits is priced however it's split, and a longer one never is" {
+  var terms = Agreement { ..plain_agreement(), rates: [Rate { hourly: 0 }] }
+  terms.staff["Ann"].standard_rate = 0
+  most = Int.max_value()
+  first = each(0, 1, most / 2, most)
+  longest: List<Entry> = [entry("Ann", "design", first), entry("Ann", "design", most - first)]
+  expect price(terms, longest) == price(terms, [entry("Ann", "design", most)])
+  expect price(terms, longest + [entry("Ann", "design", 1)]) fails TooLarge {}
 }

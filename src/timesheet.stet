@@ -19,6 +19,7 @@ pub data Entry { work: DailyTask, minutes: Minutes }
 // Returns one entry for each daily task, with all of its minutes. They are sorted, so the result
 // doesn't depend on how the time was typed in.
 pub fn merge(entries: [Entry]) -> List<Entry> fails TooLarge {
+  claim fails == has_too_long_a_day(entries)
   claim if succeeds { is_merge_of(result, entries) }
   claim if succeeds {
     result.sum(day => day.minutes) == entries.sum(entry => entry.minutes)
@@ -30,6 +31,7 @@ pub fn merge(entries: [Entry]) -> List<Entry> fails TooLarge {
 }
 
 fn totals_of(entries: [Entry]) -> Map<DailyTask, Minutes> fails TooLarge {
+  claim fails == has_too_long_a_day(entries)
   claim if succeeds { result.values().sum() == entries.sum(entry => entry.minutes) }
   claim if succeeds {
     every work: DailyTask {
@@ -63,6 +65,11 @@ pub spec fn minutes_on(entries: [Entry], work: DailyTask) -> Int {
   entries.sum(entry => if entry.work == work { entry.minutes } else { 0 })
 }
 
+// This depends only on a daily task's total, and not on how that's split.
+pub spec fn has_too_long_a_day(entries: [Entry]) -> Bool {
+  any entry in entries { minutes_on(entries, entry.work) > Int.max_value() }
+}
+
 // Two timesheets have the same daily tasks, and the same minutes on each, however those are split
 // and ordered.
 pub spec fn is_same_time(a: [Entry], b: [Entry]) -> Bool {
@@ -93,6 +100,11 @@ pub proof fn same_time_merges_alike(a: [Entry], b: [Entry], merged_a: [Entry], m
   claim merged_a == merged_b
 
   same_members_sorted(merged_a, merged_b, (x, y) => x.work < y.work)
+}
+
+pub proof fn same_time_overflows_alike(a: [Entry], b: [Entry]) {
+  require is_same_time(a, b)
+  claim has_too_long_a_day(a) == has_too_long_a_day(b)
 }
 
 pub type Rounding = up | nearest | down
