@@ -32,10 +32,15 @@ pub data Phase { cap: Amount? = none, billed_before: Amount = 0 }
 pub fn Phase.room(self) -> Amount? { @cap.map(cap => max(cap - @billed_before, 0)) }
 
 pub fn Agreement.phase(self, project: Str, name: Str) -> read Phase? {
+  claim result == if @projects.has(project) { @projects[project].phases.get(name) } else { none }
+
   (try @projects.get(project)).phases.get(name)
 }
 
 pub fn Agreement.task_of(self, work: DailyTask) -> read Task? {
+  claim result
+    == if @projects.has(work.project) { @projects[work.project].tasks.get(work.task) } else { none }
+
   (try @projects.get(work.project)).tasks.get(work.task)
 }
 

@@ -47,7 +47,11 @@ pub fn gather(terms: Agreement, priced: [Line]) -> List<PhaseBill> {
   bills.sorted_by(phase => phase.id.project[..])
 }
 
-pub fn phase_of(line: Line) -> PhaseId { PhaseId { project: line.work.project, name: line.phase } }
+pub fn phase_of(line: Line) -> PhaseId {
+  claim result.project == line.work.project and result.name == line.phase
+
+  PhaseId { project: line.work.project, name: line.phase }
+}
 
 fn bill_phase(terms: Agreement, id: PhaseId, group: [Line]) -> PhaseBill {
   proved require are_uncapped(group)

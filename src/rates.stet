@@ -37,6 +37,15 @@ fn allows(named: Str?, actual: Str) -> Bool {
 
 // Counts what a rate settles. A person has one role, so naming the person settles both.
 pub fn Rate.specificity(self) -> Int {
+  spec settled = [
+    @person is not none,
+    @person is not none or @role is not none,
+    @task is not none,
+    @project is not none,
+  ]
+
+  claim result == settled.count(is_settled => is_settled)
+
   who = if @person is not none { 2 } else if @role is not none { 1 } else { 0 }
   who + (if @task is none { 0 } else { 1 }) + (if @project is none { 0 } else { 1 })
 }

@@ -24,7 +24,12 @@ pub fn discount(tiers: [Tier], fees: Amount) -> Amount {
   Money.units(Int((exact + 50_00) / 100_00))
 }
 
-fn by_threshold(tiers: [Tier]) -> List<Tier> { tiers.sorted_by(tier => tier.above) }
+fn by_threshold(tiers: [Tier]) -> List<Tier> {
+  claim is_permutation(result, tiers)
+  claim every at in 1..result.size { result[at - 1].above <= result[at].above }
+
+  tiers.sorted_by(tier => tier.above)
+}
 
 // The discount in ten-thousandths of a cent.
 spec fn exact_discount(rising: [Tier], cents: Int) -> Int {
