@@ -65,6 +65,8 @@ Mistake is Shown {
 // Refuses a name that refers to nothing. A misspelled one would quietly lose a negotiated rate, or
 // take a task out of its phase.
 pub fn Agreement.check(self) fails Mistake {
+  claim succeeds == @is_sound()
+
   for project_name, project in @projects {
     for task_name, task in project.tasks {
       if not project.phases.has(task.phase) {
@@ -85,6 +87,8 @@ pub fn Agreement.check(self) fails Mistake {
 }
 
 fn Agreement.has_staff_for(self, rate: Rate) -> Bool {
+  claim result == @could_pay_someone(rate)
+
   match (rate.person, rate.role) {
     (none, none) => true
     (some(name), none) => @staff.has(name)
@@ -94,10 +98,40 @@ fn Agreement.has_staff_for(self, rate: Rate) -> Bool {
 }
 
 fn Agreement.has_work_for(self, rate: Rate) -> Bool {
+  claim result == @could_price_a_task(rate)
+
   match (rate.project, rate.task) {
     (none, none) => true
     (some(name), none) => @projects.has(name)
     (none, some(task)) => @projects.any((_, project) => project.tasks.has(task))
     (some(name), some(task)) => @projects.get(name) is some(project) and project.tasks.has(task)
+  }
+}
+
+// Each task is in a phase of its project, each rate could apply, and no two tiers start together.
+pub spec fn Agreement.is_sound(self) -> Bool {
+  @has_each_tasks_phase()
+    and (every rate in @rates { @could_pay_someone(rate) and @could_price_a_task(rate) })
+    and every i in 0..@volume_discounts.size {
+      every j in 0..i { @volume_discounts[i].above != @volume_discounts[j].above }
+    }
+}
+
+pub spec fn Agreement.has_each_tasks_phase(self) -> Bool {
+  every _, project in @projects {
+    every _, task in project.tasks { project.phases.has(task.phase) }
+  }
+}
+
+spec fn Agreement.could_pay_someone(self, rate: Rate) -> Bool {
+  (rate.person is none and rate.role is none) or any name, person in @staff {
+    (rate.person is none or rate.person == name) and (rate.role is none or rate.role == person.role)
+  }
+}
+
+spec fn Agreement.could_price_a_task(self, rate: Rate) -> Bool {
+  (rate.project is none and rate.task is none) or any name, project in @projects {
+    (rate.project is none or rate.project == name)
+      and if rate.task is some(task) { project.tasks.has(task) }
   }
 }

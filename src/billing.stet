@@ -1,7 +1,7 @@
 // Turns an agreement and a period's records into a Bill.
 
-import ./agreement { Agreement }
-import ./expenses { Expense }
+import ./agreement { Agreement, Mistake }
+import ./expenses { Expense, UnknownProject }
 import ./fees { Fees, Step }
 import ./lines { Line, Unpriced, WriteDown }
 import ./money { Amount }
@@ -42,6 +42,12 @@ pub fn price(
     }
   }
 
+  // Nothing is refused without cause, except perhaps as too large.
+  claim (fails Mistake(_)) == not terms.is_sound()
+  claim if fails Unpriced(refusal) { is_deserved(refusal, terms, entries, write_downs) }
+  claim if fails UnknownProject(_) { expenses.has_stray(terms, spent) }
+  claim if succeeds { not expenses.has_stray(terms, spent) }
+
   terms.check()
   total_up(terms, bill_work(terms, timesheet.merge(entries), write_downs), spent)
 }
@@ -71,6 +77,8 @@ fn bill_work(terms: Agreement, days: [Entry], write_downs: [WriteDown]) -> List<
     }
   }
 
+  claim if fails Unpriced(refusal) { is_deserved_by_a_day(refusal, terms, days, write_downs) }
+
   phases.gather(terms, price_lines(terms, days, write_downs))
 }
 
@@ -91,6 +99,8 @@ fn price_lines(terms: Agreement, days: [Entry], write_downs: [WriteDown]) -> Lis
         and line.has_its(write_downs)
     }
   }
+
+  claim if fails Unpriced(refusal) { is_deserved_by_a_day(refusal, terms, days, write_downs) }
 
   // A write-down that matched nothing would leave the client paying what the firm meant to waive.
   worked = Set.of(days.map(day => day.work))
@@ -177,6 +187,38 @@ pub spec fn account_for(bills: [PhaseBill], entries: [Entry], write_downs: [Writ
 pub spec fn has_line_for(bills: [PhaseBill], work: DailyTask) -> Bool {
   any phase in bills {
     any line in phase.lines { line.work == work }
+  }
+}
+
+// The refusal is of a daily task that the records name, and what it says of that task is true.
+pub spec fn is_deserved(
+  refusal: Unpriced,
+  terms: Agreement,
+  entries: [Entry],
+  write_downs: [WriteDown],
+) -> Bool {
+  own = write_downs.filter(write_down => write_down.work == refusal.work)
+  if timesheet.has_work(entries, refusal.work) {
+    refusal.is_deserved(terms, timesheet.minutes_on(entries, refusal.work), own)
+  } else {
+    refusal.reason is :written_down_without_time and own.size > 0
+  }
+}
+
+// The same, once the entries are merged.
+spec fn is_deserved_by_a_day(
+  refusal: Unpriced,
+  terms: Agreement,
+  days: [Entry],
+  write_downs: [WriteDown],
+) -> Bool {
+  own = write_downs.filter(write_down => write_down.work == refusal.work)
+  if timesheet.has_work(days, refusal.work) {
+    any day in days {
+      day.work == refusal.work and refusal.is_deserved(terms, day.minutes, own)
+    }
+  } else {
+    refusal.reason is :written_down_without_time and own.size > 0
   }
 }
 

@@ -19,10 +19,15 @@ UnknownProject is Shown {
 // Refuses an expense from a project outside the agreement, since it may be another client's.
 pub fn total(terms: Agreement, spent: [Expense]) -> Amount {
   claim if succeeds { result == spent.sum(expense => expense.amount) }
+  claim (fails UnknownProject(_)) == has_stray(terms, spent)
 
   if spent.first_where(expense => not terms.projects.has(expense.project)) is some(expense) {
     fail UnknownProject { expense }
   }
 
   money.total(spent.map(expense => expense.amount))
+}
+
+pub spec fn has_stray(terms: Agreement, spent: [Expense]) -> Bool {
+  any expense in spent { not terms.projects.has(expense.project) }
 }

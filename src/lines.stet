@@ -56,6 +56,9 @@ pub fn price(terms: Agreement, day: Entry, write_downs: [WriteDown] = []) -> Lin
   }
 
   claim if succeeds { result.write_downs == write_downs }
+  claim if fails Unpriced(refusal) {
+    refusal.work == day.work and refusal.is_deserved(terms, day.minutes, write_downs)
+  }
 
   work = day.work
   person = terms.staff.get(work.person) else fail Unpriced { work, reason: :unknown_person }
@@ -135,4 +138,36 @@ pub spec fn Line.follows(self, terms: Agreement) -> Bool {
 
 pub spec fn Line.has_its(self, all: [WriteDown]) -> Bool {
   @write_downs == all.filter(write_down => write_down.work == @work)
+}
+
+// What the refusal says is true of a daily task that has these minutes and write-downs.
+pub spec fn Unpriced.is_deserved(
+  self,
+  terms: Agreement,
+  minutes: Int,
+  write_downs: [WriteDown],
+) -> Bool {
+  opaque
+
+  person = terms.staff.get(@work.person) else return @reason is :unknown_person
+  task = terms.task_of(@work) else return @reason is :unknown_task
+  job = job_for(@work, person.role)
+  percent_billed: Percent = if task.is_travel { terms.travel_percent_billed } else { 100 }
+
+  match @reason {
+    :no_rate => every rate in terms.rates { not rate.applies_to(job) }
+    :tied_rates(first, second) => rates.is_tie(first - 1, second - 1, terms.rates, job)
+    :written_down_beyond(fee) => write_downs.sum(write_down => write_down.amount) > fee
+      and any hourly: Amount {
+        any billed_minutes: Minutes {
+          any time_fee: Amount {
+            rates.is_agreed(hourly, terms.rates, job)
+              and terms.increment.rounds_to(minutes, billed_minutes)
+              and money.is_fee_for(time_fee.units, billed_minutes, hourly)
+              and money.is_share(fee.units, time_fee, percent_billed)
+          }
+        }
+      }
+    :unknown_person | :unknown_task | :written_down_without_time => false
+  }
 }

@@ -53,6 +53,49 @@ test "input that can't be priced prints a reason and no invoice" with scenarios 
   })
 }
 
+test "an agreement that can't be used says why" with scenarios {
+  with_example(() => {
+    original = terms.utf8_lossy()
+    write_file("no_default", original.replace(`{ "hourly": 160 },`, ""))
+    expect run_command("invoice no_default time")
+      == refusal("Bo on 2026-03-02, Atlas / interviews: no rate applies")
+
+    write_file("no_phase", original.replace(`"phase": "Delivery"`, `"phase": "Design"`))
+    expect run_command("invoice no_phase time")
+      == refusal(`Atlas / modeling is in the phase "Design", which the project doesn't have`)
+
+    write_file(
+      "tiers",
+      original.replace(`"percent": 5`, `"percent": 5 }, { "above": 2000, "percent": 6`),
+    )
+    expect run_command("invoice tiers time")
+      == refusal("two volume discounts both start above 2000.00")
+  })
+}
+
+test "a record that can't be priced says whose it is, and why" with scenarios {
+  with_example(() => {
+    write_file("stranger", time.utf8_lossy().replace("03,Bo", "03,Cy"))
+    expect run_command("invoice terms stranger") == refusal(
+      "Cy on 2026-03-03, Atlas / modeling: the agreement's staff doesn't include this person"
+    )
+
+    write_file("golf", time.utf8_lossy().replace("modeling", "golf"))
+    expect run_command("invoice terms golf")
+      == refusal("Bo on 2026-03-03, Atlas / golf: the agreement has no such project and task")
+
+    write_file("too_much", waived.utf8_lossy().replace("175", "1356.26"))
+    expect run_command("invoice terms time --write-downs too_much") == refusal(
+      "Bo on 2026-03-03, Atlas / modeling: the write-downs are more than the fee of 1356.25"
+    )
+
+    write_file("wrong_day", waived.utf8_lossy().replace("03,Bo", "04,Bo"))
+    expect run_command("invoice terms time --write-downs wrong_day") == refusal(
+      "Bo on 2026-03-04, Atlas / modeling: there's a write-down, but no time was recorded"
+    )
+  })
+}
+
 test "a missing file or a wrong command line exits with 2" with scenarios {
   with_example(() => {
     expect run_command("invoice terms none")

@@ -54,13 +54,7 @@ pub fn Rate.specificity(self) -> Int {
 pub fn choose(rates: [Rate], job: Job) -> Choice {
   claim (result is :no_rate) == every rate in rates { not rate.applies_to(job) }
   claim if result is :chosen(hourly) { is_agreed(hourly, rates, job) }
-  claim if result is :tie(first, second) {
-    0 <= first < rates.size
-      and 0 <= second < rates.size
-      and is_most_specific(rates[first], rates, job)
-      and is_most_specific(rates[second], rates, job)
-      and rates[first].hourly != rates[second].hourly
-  }
+  claim if result is :tie(first, second) { is_tie(first, second, rates, job) }
 
   best = rates.find_max_by(rate => rate.rank_for(job)) else return :no_rate
   winner = rates[best]
@@ -88,6 +82,14 @@ pub spec fn is_agreed(hourly: Amount, rates: [Rate], job: Job) -> Bool {
   (any rate in rates { is_most_specific(rate, rates, job) }) and every rate in rates {
     if is_most_specific(rate, rates, job) { rate.hourly == hourly }
   }
+}
+
+pub spec fn is_tie(first: Int, second: Int, rates: [Rate], job: Job) -> Bool {
+  0 <= first < rates.size
+    and 0 <= second < rates.size
+    and is_most_specific(rates[first], rates, job)
+    and is_most_specific(rates[second], rates, job)
+    and rates[first].hourly != rates[second].hourly
 }
 
 // However specificity is counted, an exception must never lose to the rate that it's an exception
