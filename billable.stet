@@ -74,8 +74,54 @@ pub fn price(
   write_downs: [WriteDown] = [],
   spent: [Expense] = [],
 ) -> Bill fails Mistake | Unpriced | UnknownProject | TooLarge {
+  // The rules are repeated here, on the function that users call, so that they cover its body too.
+  claim if succeeds {
+    billing.are_as_agreed(result.phases, terms)
+      and billing.keep_to_caps(result.phases, terms)
+      and billing.account_for(result.phases, entries, write_downs)
+      and result.adds_up(terms, spent)
+      and result.is_for(terms)
+      and result.lists(spent)
+      and not expenses.has_stray(terms, spent)
+  }
+
+  claim (fails Mistake(_)) == not terms.is_sound()
+  claim if fails Unpriced(refusal) { billing.is_deserved(refusal, terms, entries, write_downs) }
+  claim if fails UnknownProject(_) { expenses.has_stray(terms, spent) }
+
   billing.price(terms, entries, write_downs, spent)
 }
 
 pub fn client_invoice(bill: Bill) -> Text { invoice.render(bill) }
 pub fn internal_report(bill: Bill) -> Text { report.render(bill) }
+
+// Any two ways of typing in the same time give the same bill, or the same refusal.
+pub proof fn same_time_same_bill(
+  terms: Agreement,
+  a: [Entry],
+  b: [Entry],
+  write_downs: [WriteDown],
+  spent: [Expense],
+) {
+  require timesheet.is_same_time(a, b)
+  claim if price(terms, a, write_downs, spent) returns bill_a
+      and price(terms, b, write_downs, spent) returns bill_b {
+    bill_a == bill_b
+  }
+
+  // It never happens that one is priced and the other refused.
+  claim if price(terms, a, write_downs, spent) returns _
+      and price(terms, b, write_downs, spent) fails {
+    false
+  }
+
+  claim if price(terms, a, write_downs, spent) fails refusal_a
+      and price(terms, b, write_downs, spent) fails refusal_b {
+    refusal_a == refusal_b
+  }
+
+  timesheet.same_time_overflows_alike(a, b)
+  if timesheet.merge(a) returns merged_a and timesheet.merge(b) returns merged_b {
+    timesheet.same_time_merges_alike(a, b, merged_a, merged_b)
+  }
+}

@@ -32,15 +32,7 @@ pub fn price(
 
   claim if succeeds { account_for(result.phases, entries, write_downs) }
   claim if succeeds { result.is_for(terms) and result.lists(spent) }
-
-  // No cap is exceeded. If earlier invoices already did that, this one adds nothing.
-  claim if succeeds {
-    every phase in result.phases {
-      if terms.phase(phase.id.project, phase.id.name) is some(agreed) and agreed.cap is some(cap) {
-        agreed.billed_before + phase.fees.billed <= cap or phase.fees.billed == 0
-      }
-    }
-  }
+  claim if succeeds { keep_to_caps(result.phases, terms) }
 
   // Nothing is refused without cause, except perhaps as too large.
   claim (fails Mistake(_)) == not terms.is_sound()
@@ -144,6 +136,15 @@ pub spec fn are_as_agreed(bills: [PhaseBill], terms: Agreement) -> Bool {
   }
 }
 
+// No cap is exceeded. If earlier invoices already did that, this one adds nothing.
+pub spec fn keep_to_caps(bills: [PhaseBill], terms: Agreement) -> Bool {
+  every phase in bills {
+    if terms.phase(phase.id.project, phase.id.name) is some(agreed) and agreed.cap is some(cap) {
+      agreed.billed_before + phase.fees.billed <= cap or phase.fees.billed == 0
+    }
+  }
+}
+
 // The totals are those of the phases, step by step, less the volume discount, plus the expenses at
 // cost.
 pub spec fn Bill.adds_up(self, terms: Agreement, spent: [Expense]) -> Bool {
@@ -219,36 +220,5 @@ spec fn is_deserved_by_a_day(
     }
   } else {
     refusal.reason is :written_down_without_time and own.size > 0
-  }
-}
-
-// Any two ways of typing in the same time give the same bill, or the same refusal.
-pub proof fn same_time_same_bill(
-  terms: Agreement,
-  a: [Entry],
-  b: [Entry],
-  write_downs: [WriteDown],
-  spent: [Expense],
-) {
-  require timesheet.is_same_time(a, b)
-  claim if price(terms, a, write_downs, spent) returns bill_a
-      and price(terms, b, write_downs, spent) returns bill_b {
-    bill_a == bill_b
-  }
-
-  // It never happens that one is priced and the other refused.
-  claim if price(terms, a, write_downs, spent) returns _
-      and price(terms, b, write_downs, spent) fails {
-    false
-  }
-
-  claim if price(terms, a, write_downs, spent) fails refusal_a
-      and price(terms, b, write_downs, spent) fails refusal_b {
-    refusal_a == refusal_b
-  }
-
-  timesheet.same_time_overflows_alike(a, b)
-  if timesheet.merge(a) returns merged_a and timesheet.merge(b) returns merged_b {
-    timesheet.same_time_merges_alike(a, b, merged_a, merged_b)
   }
 }

@@ -1,0 +1,25 @@
+// Uses the library as another project would.
+
+const terms: [u8] = embed "example/agreement.json"
+const time: [u8] = embed "example/time.csv"
+const waived: [u8] = embed "example/write-downs.csv"
+const spent: [u8] = embed "example/expenses.csv"
+
+test "every kind of record reaches the bill, and each document is the right one" {
+  bill = price(
+    read_agreement(terms.utf8_lossy()),
+    read_entries(time.utf8_lossy()),
+    read_write_downs(waived.utf8_lossy()),
+    read_expenses(spent.utf8_lossy()),
+  )
+
+  expect Step.all.map(step => bill.fees.reduction(step)) == [290.42, -89.17, 400, 175, 180, 34.06]
+  expect (bill.fees.original, bill.fees.billed, bill.amount_due) == (3637.50, 2647.19, 2731.69)
+  expect client_invoice(bill) == invoice.render(bill)
+  expect internal_report(bill) == report.render(bill)
+}
+
+test "write-downs and expenses can be left out" {
+  bill = price(read_agreement(terms.utf8_lossy()), read_entries(time.utf8_lossy()))
+  expect (bill.fees.reduction(:write_downs), bill.expense_total, bill.amount_due) == (0, 0, 2813.44)
+}
