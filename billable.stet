@@ -85,6 +85,7 @@ pub fn price(
       and not expenses.has_stray(terms, spent)
   }
 
+  claim if succeeds { result.is_consistent() }
   claim (fails Mistake(_)) == not terms.is_sound()
   claim if fails Unpriced(refusal) { billing.is_deserved(refusal, terms, entries, write_downs) }
   claim if fails UnknownProject(_) { expenses.has_stray(terms, spent) }

@@ -159,6 +159,14 @@ pub spec fn Bill.adds_up(self, terms: Agreement, spent: [Expense]) -> Bool {
     and @amount_due == @fees.billed + spent.sum(expense => expense.amount)
 }
 
+// Each total can be worked out from its parts. An invoice needs no more than this to add up.
+pub spec fn Bill.is_consistent(self) -> Bool {
+  (every phase in @phases { phase.is_consistent() })
+    and @fees.billed == @phases.sum(phase => phase.fees.billed) - @fees.reduction(:volume)
+    and @expense_total == @expenses.sum(expense => expense.amount)
+    and @amount_due == @fees.billed + @expense_total
+}
+
 pub spec fn Bill.is_for(self, terms: Agreement) -> Bool {
   @client == terms.client and @currency == terms.currency
 }

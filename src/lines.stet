@@ -136,6 +136,11 @@ pub spec fn Line.follows(self, terms: Agreement) -> Bool {
     and @fees.reduction(:volume) == 0
 }
 
+// What's billed can be worked out from the figures that a client is shown.
+pub spec fn Line.is_consistent(self) -> Bool {
+  @fees.billed == @time_fee - @fees.reduction(:travel) - @fees.reduction(:write_downs)
+}
+
 pub spec fn Line.has_its(self, all: [WriteDown]) -> Bool {
   @write_downs == all.filter(write_down => write_down.work == @work)
 }

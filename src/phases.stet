@@ -84,6 +84,13 @@ pub spec fn PhaseBill.follows(self, terms: Agreement) -> Bool {
     }
 }
 
+// What's billed can be worked out from the lines and the cap.
+pub spec fn PhaseBill.is_consistent(self) -> Bool {
+  (every line in @lines { line.is_consistent() })
+    and @fees.billed == @lines.sum(line => line.fees.billed) - @fees.reduction(:caps)
+    and (@terms.cap is not none or @fees.reduction(:caps) == 0)
+}
+
 // No cap or volume discount has been taken off these lines.
 spec fn are_uncapped(priced: [Line]) -> Bool {
   every line in priced {
