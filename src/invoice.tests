@@ -1,6 +1,8 @@
+import ./agreement { Phase }
 import ./billing
-import ./money { Amount }
-import ./samples { full_bill, plain_agreement }
+import ./deals { Cost, Deal, Time }
+import ./reading { cents_in, figure, hours, rows_of }
+import ./samples { entry, full_bill, plain_agreement }
 
 test "an invoice shows how its total was reached" {
   expect render(full_bill()).lines() == [
@@ -28,6 +30,101 @@ test "an invoice shows how its total was reached" {
     "",
     "Amount due                                                             1,494.25",
   ]
+}
+
+test "a first invoice that goes over its cap says so" {
+  var terms = plain_agreement()
+  terms.projects["Atlas"].phases["Discovery"] = Phase { cap: 200 }
+  expect rows_of(render(billing.price(terms, [entry("Ann", "design", 60)])))[3..6] == [
+    ["2026-03-02", "Ann (partner): design", "1:00", "300.00", "300.00"],
+    ["Over the cap of 200.00", "-100.00"],
+    ["Phase total", "200.00"],
+  ]
+}
+
+test "a client who adds up the printed amounts gets each printed total" (
+  deal: Deal,
+  times: List<Time>,
+  costs: List<Cost>,
+) {
+  bill = deal.untied().bill(times, costs)
+  rows = rows_of(render(bill))
+  var all = 0, section = 0
+  for row in rows[2..] {
+    if row.size == 1 {
+      section = 0
+      continue
+    }
+
+    cents = cents_in(row[row.size - 1])
+    match row[0] {
+      "Phase total" | "Total expenses" => expect cents == section
+      "Total fees" | "Amount due" => expect cents == all
+      else => {
+        section += cents
+        all += cents
+      }
+    }
+  }
+
+  expect rows.last() == ["Amount due", figure(bill.amount_due)]
+}
+
+fn expected_rows(bill: Bill) -> List<List<Text>> {
+  var rows: List<List<Text>> = [["Invoice for Acme, in USD"], ["Time", "Rate", "Amount"]]
+  for phase in bill.phases {
+    rows.push(["{phase.id.project} / {phase.id.name}"])
+    for line in phase.lines {
+      rows.push([
+        "{line.work.date}",
+        "{line.work.person} ({line.role}): {line.work.task}",
+        hours(line.billed_minutes),
+        figure(line.hourly),
+        figure(line.time_fee),
+      ])
+
+      add_taken_off(edit rows, "Travel reduction", line.fees.reduction(:travel))
+      add_taken_off(edit rows, "Courtesy reduction", line.fees.reduction(:write_downs))
+    }
+
+    var label = "Over the cap of {figure(phase.terms.cap else 0)}"
+    if phase.terms.billed_before != 0 {
+      label += ", with {figure(phase.terms.billed_before)} billed before"
+    }
+
+    add_taken_off(edit rows, label, phase.fees.reduction(:caps))
+    rows.push(["Phase total", figure(phase.fees.billed)])
+  }
+
+  add_taken_off(edit rows, "Volume discount", bill.fees.reduction(:volume))
+  rows.push(["Total fees", figure(bill.fees.billed)])
+  if bill.expenses.size > 0 {
+    rows.push(["Expenses"])
+    for expense in bill.expenses {
+      rows.push([
+        "{expense.date}",
+        "{expense.project}: {expense.description}",
+        figure(expense.amount),
+      ])
+    }
+
+    rows.push(["Total expenses", figure(bill.expense_total)])
+  }
+
+  rows + [["Amount due", figure(bill.amount_due)]]
+}
+
+fn add_taken_off(edit rows: List<List<Text>>, label: Str, value: Money) {
+  if value > 0 { rows.push([label, "-{figure(value)}"]) }
+}
+
+test "each figure is printed in its place, and nothing else is" (
+  deal: Deal,
+  times: List<Time>,
+  costs: List<Cost>,
+) {
+  bill = deal.untied().bill(times, costs)
+  expect rows_of(render(bill)) == expected_rows(bill)
 }
 
 test "nothing on an invoice depends on a standard rate or a write-down's reason" (
