@@ -126,3 +126,13 @@ pub proof fn same_time_same_bill(
     timesheet.same_time_merges_alike(a, b, merged_a, merged_b)
   }
 }
+
+// Two bills that differ only in what's internal get the same invoice, to the letter.
+pub proof fn invoice_shows_nothing_internal(a: Bill, b: Bill) {
+  require invoice.look_alike(a, b)
+  claim if client_invoice(a) returns text_a and client_invoice(b) returns text_b {
+    text_a == text_b
+  }
+
+  invoice.shows_nothing_else(a, b)
+}

@@ -1,6 +1,8 @@
 // The client's invoice. It leaves out standard rates, unrounded time and the reasons for
 // write-downs, and has each figure that the client needs to check the total.
 
+part proofs/invoice
+
 import unicode
 import ./billing { Bill }
 import ./display { amount, duration }
@@ -14,6 +16,7 @@ type Row =
   | title(label: Text)
   | work(label: Text, minutes: Minutes, hourly: Amount, fee: Amount)
   | charge(label: Text, value: Money)
+  | reduction(label: Text, value: Money)
   | total(label: Text, value: Money)
 
 pub fn render(bill: Bill) -> Text {
@@ -29,6 +32,7 @@ fn Row.cells(self) -> List<Text> {
     :title(label) => [label]
     :work(label, minutes, hourly, fee) => [label, duration(minutes), amount(hourly), amount(fee)]
     :charge(label, value) | :total(label, value) => [label, "", "", amount(value)]
+    :reduction(label, value) => [label, "", "", amount(-value)]
   }
 }
 
@@ -44,21 +48,16 @@ fn all_rows(bill: Bill) -> List<Row> {
 
 fn fee_rows(bill: Bill) -> List<Row> {
   claim if bill.is_consistent() { add_up_to(result, bill.fees.billed) }
+  claim has_rows_for(bill.phases)
 
-  var rows = bill.phases.flat_map(spaced_phase_rows)
+  var rows = bill.phases.flat_map(phase_rows)
   proof if bill.is_consistent() {
-    charges_join(bill.phases, spaced_phase_rows, phase => phase.fees.billed.units)
+    charges_join(bill.phases, phase_rows, phase => phase.fees.billed.units)
   }
 
   rows.append(reduction_rows("Volume discount", bill.fees.reduction(:volume)))
   rows.push(:total("Total fees", bill.fees.billed))
   rows
-}
-
-fn spaced_phase_rows(phase: PhaseBill) -> List<Row> {
-  claim if phase.is_consistent() { charged(result) == phase.fees.billed.units }
-
-  phase_rows(phase) + [:gap]
 }
 
 fn phase_rows(phase: PhaseBill) -> List<Row> {
@@ -79,6 +78,7 @@ fn phase_rows(phase: PhaseBill) -> List<Row> {
   }
 
   rows.push(:total("  Phase total", phase.fees.billed))
+  rows.push(:gap)
   rows
 }
 
@@ -111,23 +111,54 @@ fn expense_rows(bill: Bill) -> List<Row> {
 fn reduction_rows(label: Str, reduction: Money) -> List<Row> {
   claim charged(result) == -reduction.units
 
-  if reduction == 0 { [] } else { [:charge(label, -reduction)] }
+  if reduction == 0 { [] } else { [:reduction(label, reduction)] }
 }
 
-// The last row shows `total`, and that's what a client gets by adding up the charges above it.
+// The last total that's shown is `total`, which is what a client gets by adding up the charges.
 spec fn add_up_to(rows: [Row], total: Money) -> Bool {
-  rows.last() is some(:total(_, shown)) and shown == total and charged(rows) == total.units
+  rows.last_where(row => row is :total(_, _)) is some(:total(_, shown))
+    and shown == total
+    and charged(rows) == total.units
 }
 
 spec fn charged(rows: [Row]) -> Int {
   rows.sum(row => match row {
     :work(_, _, _, fee) => fee.units
     :charge(_, value) => value.units
+    :reduction(_, value) => -value.units
     :gap | :title(_) | :total(_, _) => 0
   })
 }
 
-proof fn charges_join<T: Exact>(items: [T], rows_of: fn(T) -> List<Row>, cents: fn(T) -> Int) {
-  require every item in items { charged(rows_of(item)) == cents(item) }
-  claim charged(items.flat_map(rows_of)) == items.sum(cents)
+// The two bills agree on all that a client may see. This leaves out the original fees, what the
+// rates and the increments gave away, the recorded minutes and the write-downs themselves.
+pub spec fn look_alike(a: Bill, b: Bill) -> Bool {
+  a.client == b.client
+    and a.currency == b.currency
+    and a.phases.size == b.phases.size
+    and (every at, phase in a.phases { phases_look_alike(phase, b.phases[at]) })
+    and a.fees.reduction(:volume) == b.fees.reduction(:volume)
+    and a.fees.billed == b.fees.billed
+    and a.expenses == b.expenses
+    and a.expense_total == b.expense_total
+    and a.amount_due == b.amount_due
+}
+
+spec fn phases_look_alike(a: PhaseBill, b: PhaseBill) -> Bool {
+  a.id == b.id
+    and a.terms == b.terms
+    and a.lines.size == b.lines.size
+    and (every at, line in a.lines { lines_look_alike(line, b.lines[at]) })
+    and a.fees.reduction(:caps) == b.fees.reduction(:caps)
+    and a.fees.billed == b.fees.billed
+}
+
+spec fn lines_look_alike(a: Line, b: Line) -> Bool {
+  a.work == b.work
+    and a.role == b.role
+    and a.billed_minutes == b.billed_minutes
+    and a.hourly == b.hourly
+    and a.time_fee == b.time_fee
+    and a.fees.reduction(:travel) == b.fees.reduction(:travel)
+    and a.fees.reduction(:write_downs) == b.fees.reduction(:write_downs)
 }

@@ -1,6 +1,7 @@
 import ./agreement { Phase }
 import ./billing
 import ./deals { Cost, Deal, Time }
+import ./lines { WriteDown }
 import ./reading { cents_in, figure, hours, rows_of }
 import ./samples { entry, full_bill, plain_agreement }
 
@@ -133,6 +134,22 @@ test "nothing on an invoice depends on a standard rate or a write-down's reason"
 ) {
   standard: Amount = Money.units(standard_cents)
   expect render(full_bill(standard, reason)) == render(full_bill())
+}
+
+// The proof starts from a bill, so this covers the pricing that comes before it.
+test "nor does anything on a generated one" (
+  deal: Deal,
+  times: List<Time>,
+  other_standard_cents: [u32; 3],
+  other_reason: Text,
+) {
+  ours = deal.untied()
+  theirs = Deal { ..ours, standard_cents: other_standard_cents }
+  entries = times.map(time => time.entry())
+  write_downs = ours.write_downs(times)
+  reworded = write_downs.map(write_down => WriteDown { ..write_down, reason: other_reason })
+  expect render(billing.price(theirs.agreement(), entries, reworded))
+    == render(billing.price(ours.agreement(), entries, write_downs))
 }
 
 test "an empty invoice is for nothing, and a name can't add a line to it" {
