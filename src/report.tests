@@ -1,4 +1,7 @@
+import ./agreement { Phase }
 import ./billing
+import ./deals { Cost, Deal, Time }
+import ./reading { figure, hours, rows_of }
 import ./samples { entry, full_bill, plain_agreement }
 
 test "a report shows what each step gave away, and where" {
@@ -35,4 +38,108 @@ test "a report shows what each step gave away, and where" {
 test "a report leaves out the sections that would be empty" {
   text = render(billing.price(plain_agreement(), [entry("Bo", "build", 60)]))
   expect text.lines().last() is some(line) and line.starts_with("Total ")
+}
+
+test "a cap that isn't used up shows what's left, and one that's overspent shows nothing left" {
+  var terms = plain_agreement()
+  terms.projects["Atlas"].phases["Discovery"] = Phase { cap: 1000, billed_before: 250 }
+  terms.projects["Atlas"].phases["Delivery"] = Phase { cap: 100, billed_before: 150 }
+  bill = billing.price(terms, [entry("Ann", "design", 60), entry("Bo", "build", 60)])
+  expect rows_of(render(bill)).last_items(2) == [
+    ["Atlas / Discovery", "1,000.00", "250.00", "300.00", "450.00"],
+    ["Atlas / Delivery", "100.00", "150.00", "0.00", "0.00"],
+  ]
+}
+
+type Rows = List<List<Text>>
+
+fn expected_summary(total: Fees) -> Rows {
+  var rows: Rows = [["Original fees, at standard rates", figure(total.original)]]
+  for step in Step.all {
+    given = total.reduction(step)
+    rows.push(match given.units.sign() {
+      0 => [step.title, "0.00"]
+      1 => [step.title, figure(given), "given away"]
+      else => [step.title, figure(-given), "gained"]
+    })
+  }
+
+  rows + [["Billed fees", figure(total.billed)]]
+}
+
+fn expected_row(take row: List<Text>, figures: Fees) -> List<Text> {
+  row.push(figure(figures.original))
+  for step in [Step.rates, :rounding, :travel, :write_downs, :caps, :volume] {
+    row.push(if figures.reduction(step) == 0 { "-" } else { figure(figures.reduction(step)) })
+  }
+
+  row + [figure(figures.billed)]
+}
+
+fn expected_breakdown(bill: Bill) -> Rows {
+  var rows = rows_of(
+    "Given away (a gain is negative)  Recorded  Original  Rates  Increments  Travel  Write-downs  Caps  Volume  Billed"
+  )
+  for phase in bill.phases {
+    rows.push(["{phase.id.project} / {phase.id.name}"])
+    for line in phase.lines {
+      work = line.work
+      rows.push(
+        expected_row(
+          ["{work.date}", "{work.person}: {work.task}", hours(line.recorded_minutes)],
+          line.fees,
+        )
+      )
+    }
+
+    rows.push(expected_row(["Phase total"], phase.fees))
+  }
+
+  rows + [expected_row(["Total"], bill.fees)]
+}
+
+fn expected_caps(bill: Bill) -> Rows {
+  var rows: Rows = [["Capped phases", "Cap", "Billed before", "This invoice", "Left"]]
+  for phase in bill.phases {
+    cap = phase.terms.cap else continue
+    (before, now) = (phase.terms.billed_before, phase.fees.billed)
+    left = if before + now > cap { 0 } else { cap - before - now }
+    rows.push([
+      "{phase.id.project} / {phase.id.name}",
+      figure(cap),
+      figure(before),
+      figure(now),
+      figure(left),
+    ])
+  }
+
+  if rows.size > 1 { rows } else { [] }
+}
+
+fn expected_write_downs(bill: Bill) -> Rows {
+  var rows: Rows = [["Write-downs"]]
+  for write_down in bill.phases.flat_map(phase => phase.lines.flat_map(line => line.write_downs)) {
+    work = write_down.work
+    rows.push([
+      "{work.person} on {work.date}, {work.project} / {work.task}",
+      figure(write_down.amount),
+      write_down.reason,
+    ])
+  }
+
+  if rows.size > 1 { rows } else { [] }
+}
+
+test "each figure of a generated bill is printed in its place" (
+  deal: Deal,
+  times: List<Time>,
+  costs: List<Cost>,
+) {
+  bill = deal.untied().bill(times, costs)
+  expect rows_of(render(bill))
+    == rows_of("Internal revenue report for Acme, in USD")
+      + expected_summary(bill.fees)
+      + expected_breakdown(bill)
+      + expected_caps(bill)
+      + expected_write_downs(bill)
 }
