@@ -24,7 +24,7 @@ fn summary(total: Fees) -> Text {
     given = total.reduction(step)
     rows.push([
       "  {step.title}",
-      amount(given.abs()),
+      amount(given).trim_prefix("-"),  // `abs` would overflow on the largest gain.
       if given < 0 { "gained" } else if given > 0 { "given away" } else { "" },
     ])
   }

@@ -1,8 +1,10 @@
-import ./agreement { Phase }
+import ./agreement { Agreement, Phase }
 import ./billing
 import ./deals { Cost, Deal, Time }
+import ./rates { Rate }
 import ./reading { figure, hours, rows_of }
 import ./samples { entry, full_bill, plain_agreement }
+import ./timesheet { Increment }
 
 test "a report shows what each step gave away, and where" {
   expect render(full_bill()).lines() == [
@@ -49,6 +51,20 @@ test "a cap that isn't used up shows what's left, and one that's overspent shows
     ["Atlas / Discovery", "1,000.00", "250.00", "300.00", "450.00"],
     ["Atlas / Delivery", "100.00", "150.00", "0.00", "0.00"],
   ]
+}
+
+test "the largest gain that fits is printed" {
+  var terms = Agreement {
+    ..plain_agreement(),
+    rates: [Rate { hourly: 0.60 }],
+    increment: Increment { minutes: 3_000_000_000_000_000_000, rounding: :down },
+    travel_percent_billed: 0,
+  }
+
+  terms.staff["Bo"].standard_rate = 0
+  bill =
+    billing.price(terms, [entry("Bo", "travel", 1 << 62), entry("Bo", "travel", 1 << 62, day: 3)])
+  expect rows_of(render(bill))[2] == ["Negotiated rates", "92,233,720,368,547,758.08", "gained"]
 }
 
 type Rows = List<List<Text>>
