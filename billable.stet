@@ -86,6 +86,7 @@ pub fn price(
   }
 
   claim if succeeds { result.is_consistent() }
+  claim never panics
   claim (fails Mistake(_)) == not terms.is_sound()
   claim if fails Unpriced(refusal) { billing.is_deserved(refusal, terms, entries, write_downs) }
   claim if fails UnknownProject(_) { expenses.has_stray(terms, spent) }

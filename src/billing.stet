@@ -34,6 +34,8 @@ pub fn price(
   claim if succeeds { result.is_for(terms) and result.lists(spent) }
   claim if succeeds { keep_to_caps(result.phases, terms) }
 
+  claim never panics
+
   // Nothing is refused without cause, except perhaps as too large.
   claim (fails Mistake(_)) == not terms.is_sound()
   claim if fails Unpriced(refusal) { is_deserved(refusal, terms, entries, write_downs) }
@@ -46,6 +48,7 @@ pub fn price(
 
 // This never sees the entries as they were typed, so how they were split can't affect the bill.
 fn bill_work(terms: Agreement, days: [Entry], write_downs: [WriteDown]) -> List<PhaseBill> {
+  proved require terms.has_each_tasks_phase()
   claim if succeeds { are_as_agreed(result, terms) }
   claim if succeeds {
     phases.recorded_minutes(result) == days.sum(day => day.minutes)

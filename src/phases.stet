@@ -16,6 +16,7 @@ pub data PhaseBill { id: PhaseId, terms: Phase, lines: List<Line>, fees: Fees }
 // have passed its check.
 pub fn gather(terms: Agreement, priced: [Line]) -> List<PhaseBill> {
   proved require are_uncapped(priced)
+  proved require every line in priced { terms.phase(line.work.project, line.phase) is not none }
   claim if succeeds {
     every phase in result {
       phase.follows(terms) and phase.lines == priced.filter(line => phase_of(line) == phase.id)
@@ -54,7 +55,7 @@ pub fn phase_of(line: Line) -> PhaseId {
 }
 
 fn bill_phase(terms: Agreement, id: PhaseId, group: [Line]) -> PhaseBill {
-  proved require are_uncapped(group)
+  proved require are_uncapped(group), terms.phase(id.project, id.name) is not none
   claim if succeeds {
     result.id == id and identical(result.lines, group) and result.follows(terms)
   }
