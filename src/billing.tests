@@ -1,7 +1,7 @@
 import ./agreement { Phase }
-import ./money { TooLarge }
+import ./money { Money, TooLarge }
 import ./rates { Rate }
-import ./samples { entry, plain_agreement, work, write_down }
+import ./samples { entry, march, plain_agreement, work, write_down }
 import ./timesheet { Increment }
 import ./volume { Tier }
 
@@ -78,4 +78,24 @@ test "the longest day that fits is priced however it's split, and a longer one n
   longest: List<Entry> = [entry("Ann", "design", first), entry("Ann", "design", most - first)]
   expect price(terms, longest) == price(terms, [entry("Ann", "design", most)])
   expect price(terms, longest + [entry("Ann", "design", 1)]) fails TooLarge {}
+}
+
+test "the largest amount due that fits is billed, and a cent more is refused" {
+  var terms = Agreement { ..plain_agreement(), rates: [Rate { hourly: 0.60 }] }  // A cent a minute.
+  for name in ["Ann", "Bo"] { terms.staff[name].standard_rate = 0.60 }
+  quarter = Int.max_value() / 4
+  entries = [
+    entry("Ann", "design", quarter),
+    entry("Bo", "travel", quarter),
+    entry("Bo", "build", quarter),
+  ]
+  rest = Expense {
+    date: march(2),
+    project: "Atlas",
+    description: "Ship",
+    amount: Money.units(Int.max_value() - 3 * quarter),
+  }
+
+  expect price(terms, entries, spent: [rest]).amount_due.units == Int.max_value()
+  expect price(terms, entries + [entry("Bo", "build", 1)], spent: [rest]) fails TooLarge {}
 }

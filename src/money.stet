@@ -16,9 +16,15 @@ TooLarge is Shown {
   fn text(self) -> Text { "the minutes or amounts are too large to add up" }
 }
 
-pub fn add(a: Amount, b: Amount) -> Amount fails TooLarge { a.checked_add(b) else fail TooLarge {} }
+pub fn add(a: Amount, b: Amount) -> Amount fails TooLarge {
+  claim fails == (a.units + b.units > Int.max_value())
+  claim if succeeds { result == a + b }
+
+  a.checked_add(b) else fail TooLarge {}
+}
 
 pub fn total(amounts: [Amount]) -> Amount fails TooLarge {
+  claim fails == (amounts.sum(amount => amount.units) > Int.max_value())
   claim if succeeds { result == amounts.sum() }
 
   var sum: Amount = 0
@@ -28,6 +34,7 @@ pub fn total(amounts: [Amount]) -> Amount fails TooLarge {
 
 // Prices time at an hourly rate, to the nearest cent. Half a cent rounds up.
 pub fn fee_for(minutes: Minutes, hourly: Amount) -> Amount fails TooLarge {
+  claim fails == ((hourly.units * minutes + 30) / 60 > Int.max_value())
   claim if succeeds { is_fee_for(result.units, minutes, hourly) }
 
   hourly.mul_div(minutes, 60, :half_up) else fail TooLarge {}

@@ -114,6 +114,9 @@ pub data Increment { minutes: IncrementMinutes = 1, rounding: Rounding = :up }
 // Rounds to a whole number of increments. With `nearest`, half an increment rounds up.
 pub fn Increment.round(self, recorded: Minutes) -> Minutes fails TooLarge {
   claim if succeeds { @rounds_to(recorded, result) }
+  claim if fails {
+    not any billed: Minutes { @rounds_to(recorded, billed) }
+  }
 
   over = recorded % @minutes
   goes_up = match @rounding {
