@@ -1,4 +1,6 @@
+import ./deals { Cost, Deal, Time }
 import ./samples { entry, march, plain_agreement, write_down }
+import ./timesheet { Rounding }
 
 const terms = """
   \{
@@ -79,4 +81,54 @@ test "a mistake in a record is refused, with its line" {
       "minutes: must be a whole number, on line 2",
       "a row has a different number of cells than the header, on line 2",
     ]
+}
+
+fn cells_of(work: DailyTask) -> Text { "{work.date},{work.person},{work.project},{work.task}" }
+
+test "every row is read, in order, even if it's repeated, for nothing or the file has none" (
+  deal: Deal,
+  times: List<Time>,
+  costs: List<Cost>,
+) {
+  entries = times.map(time => time.entry())
+  var text = "date,person,project,task,minutes\n"
+  for row in entries { text.add("{cells_of(row.work)},{row.minutes}\n") }
+  expect read_entries(text) == entries
+
+  write_downs = deal.untied().write_downs(times)
+  text = "date,person,project,task,amount,reason\n"
+  for row in write_downs { text.add("{cells_of(row.work)},{row.amount},{row.reason}\n") }
+  expect read_write_downs(text) == write_downs
+
+  spent = costs.map(cost => cost.expense())
+  text = "date,project,description,amount\n"
+  for row in spent {
+    text.add("{row.date},{row.project},{row.description},{row.amount}\n")
+  }
+
+  expect read_expenses(text) == spent
+}
+
+test "a generated agreement is read as it was written" (deal: Deal) {
+  expect read_agreement(json.encode(deal.agreement())) == deal.agreement()
+}
+
+test "each way of rounding is read by the name that README.md gives it" {
+  (name, rounding) =
+    each(("up", Rounding.up), ("nearest", Rounding.nearest), ("down", Rounding.down))
+  text = terms.replace(
+    `"rates"`,
+    "\"increment\": \{\"minutes\": 6, \"rounding\": \"{name}\"}, \"rates\"",
+  )
+  expect read_agreement(text).increment.rounding == rounding
+}
+
+test "a negative amount, or part of a cent, is refused in a record too" {
+  amount = each("-1", "1.005")
+  expect read_write_downs(
+    "date,person,project,task,amount,reason\n2026-03-02,Bo,Atlas,build,{amount},late"
+  ) fails Malformed { .. }
+  expect read_expenses(
+    "date,project,description,amount\n2026-03-02,Atlas,Train,{amount}"
+  ) fails Malformed { .. }
 }
