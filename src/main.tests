@@ -24,6 +24,23 @@ test "each document is printed, with or without the optional files" with scenari
   })
 }
 
+test "the command prints the library's document, and nothing else" with scenarios {
+  bill = billable.price(
+    billable.read_agreement(terms.utf8_lossy()),
+    billable.read_entries(time.utf8_lossy()),
+    billable.read_write_downs(waived.utf8_lossy()),
+    billable.read_expenses(spent.utf8_lossy()),
+  )
+
+  with_example(() => {
+    files = "terms time --write-downs waived --expenses spent"
+    expect run_command("invoice {files}")
+      == CommandResult { exit_code: 0, stdout: billable.client_invoice(bill) }
+    expect run_command("report {files}")
+      == CommandResult { exit_code: 0, stdout: billable.internal_report(bill) }
+  })
+}
+
 test "input that can't be priced prints a reason and no invoice" with scenarios {
   with_example(() => {
     original = terms.utf8_lossy()
@@ -100,6 +117,11 @@ test "a missing file or a wrong command line exits with 2" with scenarios {
   with_example(() => {
     expect run_command("invoice terms none")
       == CommandResult { exit_code: 2, stderr: "billable: none: no such file or folder\n" }
+    for option in ["--write-downs", "--expenses"] {
+      expect run_command("invoice terms time {option} none")
+        == CommandResult { exit_code: 2, stderr: "billable: none: no such file or folder\n" }
+    }
+
     expect run_command("receipt terms time").exit_code == 2
     expect run_command("invoice terms").exit_code == 2
   })
