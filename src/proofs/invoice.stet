@@ -19,9 +19,8 @@ proof fn fee_rows_show_nothing_else(a: Bill, b: Bill) {
   claim if fee_rows(a) returns rows_a and fee_rows(b) returns rows_b { rows_a == rows_b }
 
   if fee_rows(a) returns rows_a and fee_rows(b) returns rows_b {
+    // Naming the results brings in fee_rows's claims, and so has_rows_for.
     prove rows_a.size > 0 and rows_b.size > 0
-    prove has_rows_for(a.phases)
-    prove has_rows_for(b.phases)
     prove every at, phase in a.phases {
       identical(phase_rows(phase), phase_rows(b.phases[at]))
     } by {
@@ -37,17 +36,8 @@ proof fn phase_rows_show_nothing_else(a: PhaseBill, b: PhaseBill) {
   claim if phase_rows(a) returns rows_a and phase_rows(b) returns rows_b { rows_a == rows_b }
 
   if phase_rows(a) returns _ and phase_rows(b) returns _ {
-    prove every at, line in a.lines { identical(line_rows(line), line_rows(b.lines[at])) } by {
-      line_rows_show_nothing_else(line, b.lines[at])
-    }
-
     flat_map_same(a.lines, line_rows, b.lines, line_rows)
   }
-}
-
-proof fn line_rows_show_nothing_else(a: Line, b: Line) {
-  require lines_look_alike(a, b)
-  claim if line_rows(a) returns rows_a and line_rows(b) returns rows_b { rows_a == rows_b }
 }
 
 // A proof knows nothing of a call that doesn't return, so fee_rows has to say that these did.
