@@ -126,3 +126,13 @@ test "a missing file or a wrong command line exits with 2" with scenarios {
     expect run_command("invoice terms").exit_code == 2
   })
 }
+
+test "a repeated option is refused, so that neither file is left off the bill" with scenarios {
+  (option, file) = each(("--write-downs", "waived"), ("--expenses", "spent"))
+  with_example(() => {
+    write_file("empty", "date,person,project,task,description,amount,reason\n")
+    outcome = run_command("invoice terms time {option} {file} {option} empty")
+    expect (outcome.exit_code, outcome.stdout) == (2, "")
+    expect outcome.stderr.contains(option)
+  })
+}
