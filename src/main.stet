@@ -45,7 +45,8 @@ fn price(options: Options) -> Bill fails Failure {
 }
 
 fn main() -> u8 {
-  options = cli.read<Options>("billable") catch e { return cli.report(e) }
+  // Otherwise a second --write-downs or --expenses would quietly replace the first.
+  options = cli.read<Options>("billable", reject_repeats: true) catch e { return cli.report(e) }
   bill = price(options) catch e {
     return io.report(e.exit_code, "billable: {system.unquoted_line(e.message)}")
   }
