@@ -75,8 +75,12 @@ pub fn Agreement.check(self) fails Mistake {
     }
   }
 
+  roles = Set.of(@staff.map((_, person) => person.role))
+  tasks = Set.of(@projects.values().flat_map(project => project.tasks.keys()))
   for at, rate in @rates {
-    if not (@has_staff_for(rate) and @has_work_for(rate)) { fail :unusable_rate(at + 1) }
+    if not (@has_staff_for(rate, roles) and @has_work_for(rate, tasks)) {
+      fail :unusable_rate(at + 1)
+    }
   }
 
   // With two percentages for one band, the discount would depend on which was listed last.
@@ -86,24 +90,32 @@ pub fn Agreement.check(self) fails Mistake {
   }
 }
 
-fn Agreement.has_staff_for(self, rate: Rate) -> Bool {
+fn Agreement.has_staff_for(self, rate: Rate, roles: Set<Text>) -> Bool {
+  proved require every role: Text {
+    roles.has(role) == any _, person in @staff { person.role == role }
+  }
+
   claim result == @could_pay_someone(rate)
 
   match (rate.person, rate.role) {
     (none, none) => true
     (some(name), none) => @staff.has(name)
-    (none, some(role)) => @staff.any((_, person) => person.role == role)
+    (none, some(role)) => roles.has(role)
     (some(name), some(role)) => @staff.get(name)?.role == role
   }
 }
 
-fn Agreement.has_work_for(self, rate: Rate) -> Bool {
+fn Agreement.has_work_for(self, rate: Rate, tasks: Set<Text>) -> Bool {
+  proved require every task: Text {
+    tasks.has(task) == any _, project in @projects { project.tasks.has(task) }
+  }
+
   claim result == @could_price_a_task(rate)
 
   match (rate.project, rate.task) {
     (none, none) => true
     (some(name), none) => @projects.has(name)
-    (none, some(task)) => @projects.any((_, project) => project.tasks.has(task))
+    (none, some(task)) => tasks.has(task)
     (some(name), some(task)) => @projects.get(name) is some(project) and project.tasks.has(task)
   }
 }

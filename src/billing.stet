@@ -6,6 +6,7 @@ import ./fees { Fees, Step }
 import ./lines { Line, Unpriced, WriteDown }
 import ./money { Amount }
 import ./phases { PhaseBill }
+import ./rates { RateCard }
 import ./timesheet { DailyTask, Entry }
 import ./volume
 
@@ -104,7 +105,12 @@ fn price_lines(terms: Agreement, days: [Entry], write_downs: [WriteDown]) -> Lis
   }
 
   by_work = write_downs.group_by(write_down => write_down.work)
-  days.map(day => lines.price(terms, day, by_work.get(day.work) else []))
+  prove every work: DailyTask {
+    (by_work.get(work) else []) == write_downs.filter(write_down => write_down.work == work)
+  }
+
+  card = RateCard(terms.rates)
+  days.map(day => lines.price(terms, card, day, by_work.get(day.work) else []))
 }
 
 fn total_up(terms: Agreement, take by_phase: List<PhaseBill>, spent: [Expense]) -> Bill {

@@ -3,7 +3,7 @@
 import ./agreement { Agreement, Person, Task }
 import ./fees { Fees }
 import ./money { Amount, Minutes, Percent }
-import ./rates { Job }
+import ./rates { Job, RateCard }
 import ./timesheet { DailyTask, Entry }
 
 // An amount that the firm chooses not to bill. It belongs to a daily task and not to an entry, so
@@ -50,7 +50,8 @@ Unpriced is Shown {
 
 // `day` has to hold all of a daily task's minutes, or they would be rounded more than once.
 // `write_downs` are those for this daily task.
-pub fn price(terms: Agreement, day: Entry, write_downs: [WriteDown] = []) -> Line {
+pub fn price(terms: Agreement, card: RateCard, day: Entry, write_downs: [WriteDown] = []) -> Line {
+  proved require card.rates == terms.rates
   claim if succeeds {
     result.work == day.work and result.recorded_minutes == day.minutes and result.follows(terms)
   }
@@ -63,7 +64,7 @@ pub fn price(terms: Agreement, day: Entry, write_downs: [WriteDown] = []) -> Lin
   work = day.work
   person = terms.staff.get(work.person) else fail Unpriced { work, reason: :unknown_person }
   task = terms.task_of(work) else fail Unpriced { work, reason: :unknown_task }
-  hourly = agreed_rate(terms, work, person.role)
+  hourly = agreed_rate(card, work, person.role)
   billed_minutes = terms.increment.round(day.minutes)
   time_fee = money.fee_for(billed_minutes, hourly)
   after_travel = if task.is_travel {
@@ -94,8 +95,8 @@ pub fn price(terms: Agreement, day: Entry, write_downs: [WriteDown] = []) -> Lin
   }
 }
 
-fn agreed_rate(terms: Agreement, work: DailyTask, role: Str) -> Amount fails Unpriced {
-  match rates.choose(terms.rates, job_for(work, role)) {
+fn agreed_rate(card: RateCard, work: DailyTask, role: Str) -> Amount fails Unpriced {
+  match card.choose(job_for(work, role)) {
     :chosen(hourly) => hourly
     :no_rate => fail Unpriced { work, reason: :no_rate }
     :tie(first, second) => fail Unpriced { work, reason: :tied_rates(first + 1, second + 1) }

@@ -3,14 +3,16 @@ import ./rates { Rate }
 import ./samples { entry, plain_agreement, work }
 import ./timesheet { Increment }
 
+fn priced(terms: Agreement, day: Entry) -> Line { price(terms, RateCard(terms.rates), day) }
+
 fn reason_for(terms: Agreement, day: Entry) -> Reason? {
-  _ = price(terms, day) catch Unpriced(e) { return e.reason }
+  _ = priced(terms, day) catch Unpriced(e) { return e.reason }
   none
 }
 
 test "the negotiated rate loses money, and rounding up wins some back" {
   terms = Agreement { ..plain_agreement(), increment: Increment { minutes: 15 } }
-  line = price(terms, entry("Ann", "design", 50))
+  line = priced(terms, entry("Ann", "design", 50))
   expect (line.role, line.phase, line.billed_minutes, line.hourly)
     == ("partner", "Discovery", 60, 300)
   expect (line.fees.original, line.fees.billed) == (300, 300)
@@ -41,8 +43,8 @@ test "travel is rounded like other time, and then billed in part" {
     travel_percent_billed: 25,
   }
 
-  trip = price(terms, entry("Bo", "travel", 50))
+  trip = priced(terms, entry("Bo", "travel", 50))
   expect (trip.time_fee, trip.fees.reduction(:travel), trip.fees.billed) == (120, 90, 30)
-  expect price(terms, entry("Bo", "design", 50)).fees.billed == 120
-  expect price(plain_agreement(), entry("Bo", "travel", 50)).fees.billed == 100
+  expect priced(terms, entry("Bo", "design", 50)).fees.billed == 120
+  expect priced(plain_agreement(), entry("Bo", "travel", 50)).fees.billed == 100
 }

@@ -50,25 +50,90 @@ pub fn Rate.specificity(self) -> Int {
   who + (if @task is none { 0 } else { 1 }) + (if @project is none { 0 } else { 1 })
 }
 
-// Picks the most specific rate that applies. Rates that tie are fine if they charge the same.
-pub fn choose(rates: [Rate], job: Job) -> Choice {
-  claim (result is :no_rate) == every rate in rates { not rate.applies_to(job) }
-  claim if result is :chosen(hourly) { is_agreed(hourly, rates, job) }
-  claim if result is :tie(first, second) { is_tie(first, second, rates, job) }
+// What a rate names.
+data Scope { person: Text?, role: Text?, task: Text?, project: Text? }
 
-  best = rates.find_max_by(rate => rate.rank_for(job)) else return :no_rate
-  winner = rates[best]
-  if not winner.applies_to(job) { return :no_rate }
-
-  rival = rates.find_where(
-    rate => rate.rank_for(job) == winner.specificity() and rate.hourly != winner.hourly
-  )
-  if rival is some(other) { :tie(best, other) } else { :chosen(winner.hourly) }
+fn Rate.scope(self) -> Scope {
+  Scope { person: @person, role: @role, task: @task, project: @project }
 }
 
-// A rate that doesn't apply ranks below all that do.
-fn Rate.rank_for(self, job: Job) -> Int {
-  if @applies_to(job) { @specificity() } else { -1 }
+// An agreement's rates, indexed so that pricing a job reads only those that apply to it.
+pub type RateCard { pub readonly rates: List<Rate>, positions: Map<Scope, List<Int>> }
+  claim every at, rate in @rates {
+    @positions.get(rate.scope()) is some(found) and found.has(at)
+  }
+  claim every scope, found in @positions {
+    every at in found { 0 <= at < @rates.size and @rates[at].scope() == scope }
+  }
+
+pub fn RateCard.new(rates: [Rate]) -> RateCard {
+  claim result.rates == rates
+
+  RateCard {
+    rates,
+    positions: List.filled_by(rates.size, at => at).group_by(at => rates[at].scope()),
+  }
+}
+
+// Picks the most specific rate that applies. Rates that tie are fine if they charge the same.
+pub fn RateCard.choose(self, job: Job) -> Choice {
+  claim (result is :no_rate) == every rate in @rates { not rate.applies_to(job) }
+  claim if result is :chosen(hourly) { is_agreed(hourly, @rates, job) }
+  claim if result is :tie(first, second) { is_tie(first, second, @rates, job) }
+
+  scopes = scopes_for(job)
+  best = @most_specific(scopes) else return :no_rate
+  if @first_rival(scopes, @rates[best]) is some(other) {
+    :tie(best, other)
+  } else {
+    :chosen(@rates[best].hourly)
+  }
+}
+
+// Of the most specific rates that have one of these scopes, finds the earliest.
+fn RateCard.most_specific(self, scopes: [Scope]) -> Int? {
+  claim match result {
+    none => every rate in @rates { not scopes.has(rate.scope()) }
+    some(best) => 0 <= best < @rates.size
+      and scopes.has(@rates[best].scope())
+      and every rate in @rates {
+        if scopes.has(rate.scope()) { rate.specificity() <= @rates[best].specificity() }
+      }
+  }
+
+  firsts = scopes.filter_map(scope => try (try @positions.get(scope)).first())
+  firsts.max_by(at => (@rates[at].specificity(), -at))
+}
+
+// Finds the earliest rate that has one of these scopes, and ties with `winner`.
+fn RateCard.first_rival(self, scopes: [Scope], winner: Rate) -> Int? {
+  claim match result {
+    none => every rate in @rates { not (scopes.has(rate.scope()) and rate.ties_with(winner)) }
+    some(at) =>
+      0 <= at < @rates.size and scopes.has(@rates[at].scope()) and @rates[at].ties_with(winner)
+  }
+
+  scopes
+    .filter_map(
+      scope => try (try @positions.get(scope)).first_where(at => @rates[at].ties_with(winner))
+    )
+    .min()
+}
+
+fn Rate.ties_with(self, other: Rate) -> Bool {
+  @specificity() == other.specificity() and @hourly != other.hourly
+}
+
+// A rate that applies to a job names some of its four fields, so it has one of 16 scopes.
+fn scopes_for(job: Job) -> List<Scope> {
+  claim every rate: Rate { result.has(rate.scope()) == rate.applies_to(job) }
+
+  List.filled_by(16, bits => Scope {
+    person: if bits % 2 == 1 { Text(job.person) } else { none },
+    role: if bits / 2 % 2 == 1 { Text(job.role) } else { none },
+    task: if bits / 4 % 2 == 1 { Text(job.task) } else { none },
+    project: if bits / 8 == 1 { Text(job.project) } else { none },
+  })
 }
 
 pub spec fn is_most_specific(rate: Rate, rates: [Rate], job: Job) -> Bool {

@@ -1,5 +1,5 @@
 fn for_ann(rates: [Rate]) -> Choice {
-  choose(rates, Job { person: "Ann", role: "partner", task: "design", project: "Atlas" })
+  RateCard(rates).choose(Job { person: "Ann", role: "partner", task: "design", project: "Atlas" })
 }
 
 test "each layer overrides the ones before it, in any order" {
@@ -41,4 +41,12 @@ test "a tie doesn't matter if the rates are equal, or a more specific one applie
   expect for_ann([by_task, Rate { hourly: 1, project: "Atlas" }]) == :chosen(1)
   expect for_ann([by_task, Rate { hourly: 2, project: "Atlas" }, Rate { hourly: 3, person: "Ann" }])
     == :chosen(3)
+}
+
+test "a tie names the earliest rates that are in it, whatever they name" {
+  by_task = Rate { hourly: 1, task: "design" }
+  by_role = Rate { hourly: 1, role: "partner" }
+  (a, b) = each((by_task, by_role), (by_role, by_task))
+  expect for_ann([Rate { hourly: 9 }, a, b, Rate { ..b, hourly: 2 }, Rate { ..a, hourly: 3 }])
+    == :tie(1, 3)
 }
