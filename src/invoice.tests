@@ -164,3 +164,12 @@ test "an empty invoice is for nothing, and a name can't add a line to it" {
     "Amount due                0.00",
   ]
 }
+
+test "a long description is printed whole, and doesn't push the other rows' figures away" {
+  var bill = full_bill()
+  description = "A flight, and the fee to change it. ".repeat(50)
+  bill.expenses[0].description = description
+  printed = render(bill)
+  expect printed.contains(description)
+  expect printed.lines().filter(line => not line.contains(description)).all(line => line.size <= 80)
+}
