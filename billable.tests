@@ -23,3 +23,29 @@ test "write-downs and expenses can be left out" {
   bill = price(read_agreement(terms.utf8_lossy()), read_entries(time.utf8_lossy()))
   expect (bill.fees.reduction(:write_downs), bill.expense_total, bill.amount_due) == (0, 0, 2813.44)
 }
+
+// Both documents, with `name` changed to `new_name` in every file.
+fn documents_with(name: Str, new_name: Str) -> Text {
+  bill = price(
+    read_agreement(terms.utf8_lossy().replace(name, new_name)),
+    read_entries(time.utf8_lossy().replace(name, new_name)),
+    read_write_downs(waived.utf8_lossy().replace(name, new_name)),
+    read_expenses(spent.utf8_lossy().replace(name, new_name)),
+  )
+
+  client_invoice(bill) + internal_report(bill)
+}
+
+test "a long text of any kind is printed whole, and widens only the lines that it's on" {
+  name = each("Acme", "USD", "Bo", "analyst", "Atlas", "Discovery", "modeling", "Train", "mistake")
+
+  // A control character has no width of its own, but what's printed for it does.
+  (typed, shown) = each(("x", "x"), ("\u{7f}", "\u{fffd}"))
+  length = each(50, 70, 1000)
+  long_name = "{name}{shown.repeat(length)}"
+  printed = documents_with(name, "{name}{typed.repeat(length)}")
+
+  expect printed.replace(long_name, name).words().list()
+    == documents_with(name, name).words().list()
+  expect printed.lines().all(line => line.contains(long_name) or line.char_count() <= 200)
+}
