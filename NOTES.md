@@ -28,4 +28,5 @@ SPEC.md is a brief, so these were decided here. Each changes what a client pays 
 - Nothing is remembered between invoices. For the next one, add each "Phase total" to that phase's `billed_before`. So the volume discount doesn't free any of a cap.
 - If `billed_before` is already over the cap, the phase bills nothing, and nothing is refunded.
 - Phases are listed by project name, and then by when their work began. One with no time in this period isn't listed.
+- A label of more than 80 characters is printed on a line of its own, with its figures on the next.
 - Other columns in a CSV are ignored, so an entry's note doesn't reach the invoice.

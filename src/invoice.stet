@@ -3,7 +3,6 @@
 
 part proofs/invoice
 
-import unicode
 import ./billing { Bill }
 import ./display { amount, duration }
 import ./lines { Line }
@@ -22,7 +21,7 @@ type Row =
 pub fn render(bill: Bill) -> Text {
   var cells: List<List<Text>> = [["", "Time", "Rate", "Amount"]]
   cells.append(all_rows(bill).map(row => row.cells()))
-  body = unicode.format_table(cells, [:left, :right, :right, :right])
+  body = display.columns(cells, [:left, :right, :right, :right])
   "{display.heading("Invoice", bill)}\n\n{body}"
 }
 

@@ -30,7 +30,7 @@ fn summary(total: Fees) -> Text {
   }
 
   rows.push(["Billed fees", amount(total.billed)])
-  unicode.format_table(rows, [:left, :right])
+  display.columns(rows, [:left, :right])
 }
 
 // A cap belongs to a phase and a discount to the whole bill, so neither is spread over the lines.
@@ -88,12 +88,12 @@ fn write_downs(bills: [PhaseBill]) -> Text {
     }
   }
 
-  if rows.is_empty() { "" } else { "Write-downs\n{unicode.format_table(rows, [:left, :right])}" }
+  if rows.is_empty() { "" } else { "Write-downs\n{display.columns(rows, [:left, :right])}" }
 }
 
 // The first row is the header. Each row has a label, and then figures.
-fn figure_table(rows: [List<Text>]) -> Text {
+fn figure_table(take rows: List<List<Text>>) -> Text {
   var alignments = List.filled(rows[0].size, unicode.Align.right)
   alignments[0] = :left
-  unicode.format_table(rows, alignments)
+  display.columns(rows, alignments)
 }
