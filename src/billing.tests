@@ -99,3 +99,23 @@ test "the largest amount due that fits is billed, and a cent more is refused" {
   expect price(terms, entries, spent: [rest]).amount_due.units == Int.max_value()
   expect price(terms, entries + [entry("Bo", "build", 1)], spent: [rest]) fails TooLarge {}
 }
+
+test "a bill whose totals fit is priced, whichever day the work was on" {
+  var terms = Agreement {
+    ..plain_agreement(),
+    rates: [Rate { hourly: 0, person: "Ann" }, Rate { hourly: 0.60, person: "Bo" }],
+    increment: Increment { minutes: 3_000_000_000_000_000_000, rounding: :down },
+    travel_percent_billed: 0,
+  }
+
+  // The rates gain a cent a minute on Bo's time, and give one away on Ann's.
+  terms.staff["Ann"].standard_rate = 0.60
+  terms.staff["Bo"].standard_rate = 0
+  minutes = (1 << 62) + 1
+  bill = price(terms, [
+    entry("Ann", "travel", minutes, day: each(1, 4)),
+    entry("Bo", "travel", minutes, day: 2),
+    entry("Bo", "travel", minutes, day: 3),
+  ])
+  expect bill.fees.reduction(:rates).units == -minutes
+}
