@@ -23,6 +23,7 @@ pub fn Fees.reduction(self, step: Step) -> Money { @by_step[Int(step)] }
 
 // Changes the billed amount, and puts the difference down to `step`.
 pub fn Fees.after(self, step: Step, billed: Amount) -> Fees fails TooLarge {
+  claim succeeds == fits(@reduction(step).units + @billed.units - billed.units)
   claim if succeeds {
     result.original == @original
       and result.billed == billed
@@ -59,6 +60,11 @@ fn Fees.plus(self, other: Fees) -> Fees fails TooLarge {
 }
 
 pub fn total(parts: [Fees]) -> Fees fails TooLarge {
+  claim succeeds
+    == (fits(parts.sum(part => part.original.units))
+      and fits(parts.sum(part => part.billed.units))
+      and every step: Step { fits(parts.sum(part => part.reduction(step).units)) })
+
   claim if succeeds {
     result.original == parts.sum(part => part.original)
       and result.billed == parts.sum(part => part.billed)
@@ -71,6 +77,8 @@ pub fn total(parts: [Fees]) -> Fees fails TooLarge {
   for part in parts { sum = sum.plus(part) }
   sum
 }
+
+spec fn fits(cents: Int) -> Bool { Int.min_value() <= cents <= Int.max_value() }
 
 // The rule again, in terms of what a caller can read.
 pub proof fn fees_balance(fees: Fees) {
