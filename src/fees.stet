@@ -38,27 +38,6 @@ pub fn Fees.after(self, step: Step, billed: Amount) -> Fees fails TooLarge {
   Fees { original: @original, billed, by_step }
 }
 
-fn Fees.plus(self, other: Fees) -> Fees fails TooLarge {
-  claim if succeeds {
-    result.original == @original + other.original
-      and result.billed == @billed + other.billed
-      and every step: Step {
-        result.reduction(step) == @reduction(step) + other.reduction(step)
-      }
-  }
-
-  var by_step = @by_step
-  for at in 0..by_step.size {
-    by_step[at] = by_step[at].checked_add(other.by_step[at]) else fail TooLarge {}
-  }
-
-  Fees {
-    original: money.add(@original, other.original),
-    billed: money.add(@billed, other.billed),
-    by_step,
-  }
-}
-
 pub fn total(parts: [Fees]) -> Fees fails TooLarge {
   claim succeeds
     == (fits(parts.sum(part => part.original.units))
@@ -73,9 +52,22 @@ pub fn total(parts: [Fees]) -> Fees fails TooLarge {
       }
   }
 
-  var sum = Fees(0)
-  for part in parts { sum = sum.plus(part) }
-  sum
+  original = money.total(parts.map(part => part.original))
+  billed = money.total(parts.map(part => part.billed))
+  var by_step: [Money; 6] = [0; 6]
+  for step in Step.all { by_step[Int(step)] = total_reduction(parts, step) }
+  proof totals_balance(parts)
+  Fees { original, billed, by_step }
+}
+
+// Gains and losses cancel out, so a running sum may need more bits than the total does.
+fn total_reduction(parts: [Fees], step: Step) -> Money fails TooLarge {
+  claim succeeds == fits(parts.sum(part => part.reduction(step).units))
+  claim if succeeds { result == parts.sum(part => part.reduction(step)) }
+
+  var cents: i128 = 0
+  for part in parts { cents += part.reduction(step).units }
+  Money.units(Int.of(cents) else fail TooLarge {})
 }
 
 spec fn fits(cents: Int) -> Bool { Int.min_value() <= cents <= Int.max_value() }
@@ -90,4 +82,17 @@ pub proof fn fees_balance(fees: Fees) {
       + fees.reduction(:caps)
       + fees.reduction(:volume)
     == fees.original
+}
+
+proof fn totals_balance(parts: [Fees]) {
+  claim parts.sum(part => part.billed)
+      + parts.sum(part => part.reduction(:rates))
+      + parts.sum(part => part.reduction(:rounding))
+      + parts.sum(part => part.reduction(:travel))
+      + parts.sum(part => part.reduction(:write_downs))
+      + parts.sum(part => part.reduction(:caps))
+      + parts.sum(part => part.reduction(:volume))
+    == parts.sum(part => part.original)
+
+  if not parts.is_empty() { totals_balance(parts[..parts.size - 1]) }
 }
