@@ -65,7 +65,7 @@ fn bill_work(terms: Agreement, days: [Entry], write_downs: [WriteDown]) -> List<
 
   claim if succeeds {
     every phase in result {
-      every line in phase.lines {
+      phase.lines.size > 0 and every line in phase.lines {
         line.has_its(write_downs) and any day in days {
           day.work == line.work and day.minutes == line.recorded_minutes
         }
@@ -189,14 +189,16 @@ pub spec fn Bill.lists(self, spent: [Expense]) -> Bool {
 }
 
 // Every record has a line, each line has all of its daily task's minutes and write-downs, and the
-// lines have no more minutes than the entries do.
+// lines have no more minutes than the entries do. Each phase and line is for work that was
+// recorded.
 pub spec fn account_for(bills: [PhaseBill], entries: [Entry], write_downs: [WriteDown]) -> Bool {
   (every entry in entries { has_line_for(bills, entry.work) })
     and (every write_down in write_downs { has_line_for(bills, write_down.work) })
     and phases.recorded_minutes(bills) == entries.sum(entry => entry.minutes)
     and every phase in bills {
-      every line in phase.lines {
-        line.recorded_minutes == timesheet.minutes_on(entries, line.work)
+      phase.lines.size > 0 and every line in phase.lines {
+        timesheet.has_work(entries, line.work)
+          and line.recorded_minutes == timesheet.minutes_on(entries, line.work)
           and line.has_its(write_downs)
       }
     }

@@ -19,7 +19,9 @@ pub fn gather(terms: Agreement, priced: [Line]) -> List<PhaseBill> {
   proved require every line in priced { terms.phase(line.work.project, line.phase) is not none }
   claim if succeeds {
     every phase in result {
-      phase.follows(terms) and phase.lines == priced.filter(line => phase_of(line) == phase.id)
+      phase.follows(terms)
+        and phase.lines.size > 0
+        and phase.lines == priced.filter(line => phase_of(line) == phase.id)
     }
   }
 
