@@ -120,7 +120,8 @@ fn Agreement.has_work_for(self, rate: Rate, tasks: Set<Text>) -> Bool {
   }
 }
 
-// Each task is in a phase of its project, each rate could apply, and no two tiers start together.
+// Each task is in a phase of its project, each rate names only what the agreement has, and no two
+// tiers start together.
 pub spec fn Agreement.is_sound(self) -> Bool {
   @has_each_tasks_phase()
     and (every rate in @rates { @could_pay_someone(rate) and @could_price_a_task(rate) })
