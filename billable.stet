@@ -46,6 +46,7 @@ pub type Bill = billing.Bill
 pub type PhaseId = phases.PhaseId
 pub type PhaseBill = phases.PhaseBill
 pub type Line = lines.Line
+pub type LineTerms = lines.LineTerms
 pub type Fees = fees.Fees
 pub type Step = fees.Step
 

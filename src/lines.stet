@@ -4,11 +4,21 @@ import ./agreement { Agreement, Person, Task }
 import ./fees { Fees }
 import ./money { Amount, Minutes, Percent }
 import ./rates { Job, RateCard }
-import ./timesheet { DailyTask, Entry }
+import ./timesheet { DailyTask, Entry, Increment }
 
 // An amount that the firm chooses not to bill. It belongs to a daily task and not to an entry, so
 // it doesn't matter how that task's time was split.
 pub data WriteDown { work: DailyTask, amount: Amount, reason: Text }
+
+// All that a daily task's price takes from the agreement. Work that isn't travel is billed at 100%.
+pub data LineTerms {
+  role: Text,
+  phase: Text,
+  standard_rate: Amount,
+  hourly: Amount,
+  increment: Increment,
+  percent_billed: Percent,
+}
 
 pub data Line {
   work: DailyTask,
@@ -16,10 +26,24 @@ pub data Line {
   phase: Text,
   recorded_minutes: Minutes,
   billed_minutes: Minutes,
+  standard_rate: Amount,
   hourly: Amount,
+  increment: Increment,
+  percent_billed: Percent,
   time_fee: Amount,  // The billed minutes at the hourly rate, before anything is taken off.
   write_downs: List<WriteDown>,
   fees: Fees,
+}
+
+pub fn Line.terms(self) -> LineTerms {
+  LineTerms {
+    role: @role,
+    phase: @phase,
+    standard_rate: @standard_rate,
+    hourly: @hourly,
+    increment: @increment,
+    percent_billed: @percent_billed,
+  }
 }
 
 pub data Unpriced { work: DailyTask, reason: Reason }
@@ -64,35 +88,69 @@ pub fn price(terms: Agreement, card: RateCard, day: Entry, write_downs: [WriteDo
   work = day.work
   person = terms.staff.get(work.person) else fail Unpriced { work, reason: :unknown_person }
   task = terms.task_of(work) else fail Unpriced { work, reason: :unknown_task }
-  hourly = agreed_rate(card, work, person.role)
-  billed_minutes = terms.increment.round(day.minutes)
-  time_fee = money.fee_for(billed_minutes, hourly)
-  after_travel = if task.is_travel {
-    money.share(time_fee, terms.travel_percent_billed)
-  } else {
-    time_fee
+  agreed = LineTerms {
+    role: person.role,
+    phase: task.phase,
+    standard_rate: person.standard_rate,
+    hourly: agreed_rate(card, work, person.role),
+    increment: terms.increment,
+    percent_billed: if task.is_travel { terms.travel_percent_billed } else { 100 },
   }
 
+  agreed.price(day, write_downs)
+}
+
+// Prices the whole of a daily task, less its first `issued` minutes, which were billed on the same
+// terms. Pricing just the added minutes would round the task twice.
+internal fn LineTerms.price(
+  take self,
+  day: Entry,
+  write_downs: [WriteDown],
+  issued: Minutes = 0,
+) -> Line {
+  require issued <= day.minutes
+
+  whole = @charge(day.minutes)
+  before = @charge(issued)
+  time_fee = whole.time_fee - before.time_fee
+  after_travel = whole.after_travel - before.after_travel
   written_down = money.total(write_downs.map(write_down => write_down.amount))
   if written_down > after_travel {
-    fail Unpriced { work, reason: :written_down_beyond(after_travel) }
+    fail Unpriced { work: day.work, reason: :written_down_beyond(after_travel) }
   }
 
   Line {
-    work,
-    role: person.role,
-    phase: task.phase,
-    recorded_minutes: day.minutes,
-    billed_minutes,
-    hourly,
+    work: day.work,
+    role: @role,
+    phase: @phase,
+    recorded_minutes: day.minutes - issued,
+    billed_minutes: whole.minutes - before.minutes,
+    standard_rate: @standard_rate,
+    hourly: @hourly,
+    increment: @increment,
+    percent_billed: @percent_billed,
     time_fee,
     write_downs,
-    fees: Fees(money.fee_for(day.minutes, person.standard_rate))
-      .after(:rates, money.fee_for(day.minutes, hourly))
+    fees: Fees(added_fee(issued, day.minutes, @standard_rate))
+      .after(:rates, added_fee(issued, day.minutes, @hourly))
       .after(:rounding, time_fee)
       .after(:travel, after_travel)
       .after(:write_downs, after_travel - written_down),
   }
+}
+
+data Charge { minutes: Minutes, time_fee: Amount, after_travel: Amount }
+
+fn LineTerms.charge(self, recorded: Minutes) -> Charge {
+  minutes = @increment.round(recorded)
+  time_fee = money.fee_for(minutes, @hourly)
+  Charge { minutes, time_fee, after_travel: money.share(time_fee, @percent_billed) }
+}
+
+fn added_fee(issued: Minutes, whole: Minutes, hourly: Amount) -> Amount {
+  require issued <= whole
+
+  money.fee_for(whole, hourly) - money.fee_for(issued, hourly)
 }
 
 fn agreed_rate(card: RateCard, work: DailyTask, role: Str) -> Amount fails Unpriced {

@@ -1,6 +1,6 @@
 import ./fees { Step }
 import ./rates { Rate }
-import ./samples { entry, plain_agreement, work }
+import ./samples { entry, plain_agreement, work, write_down }
 import ./timesheet { Increment }
 
 fn priced(terms: Agreement, day: Entry) -> Line { price(terms, RateCard(terms.rates), day) }
@@ -47,4 +47,42 @@ test "travel is rounded like other time, and then billed in part" {
   expect (trip.time_fee, trip.fees.reduction(:travel), trip.fees.billed) == (120, 90, 30)
   expect priced(terms, entry("Bo", "design", 50)).fees.billed == 120
   expect priced(plain_agreement(), entry("Bo", "travel", 50)).fees.billed == 100
+}
+
+const modeling = LineTerms {
+  role: "analyst",
+  phase: "Delivery",
+  standard_rate: 180,
+  hourly: 175,
+  increment: Increment { minutes: 15 },
+  percent_billed: 100,
+}
+
+test "a line keeps the terms that it was priced on" {
+  expect modeling.price(entry("Bo", "build", 455), []).terms() == modeling
+}
+
+test "added time is the whole task less what was issued, even if that charges nothing" {
+  more = modeling.price(entry("Bo", "build", 480), [], issued: 455)
+  expect (more.recorded_minutes, more.billed_minutes, more.fees.original, more.fees.billed)
+    == (25, 15, 75, 43.75)
+
+  free = modeling.price(entry("Bo", "build", 465), [], issued: 455)
+  expect (free.recorded_minutes, free.billed_minutes, free.fees.original) == (10, 0, 30)
+  expect Step.all.map(step => free.fees.reduction(step)) == [0.83, 29.17, 0, 0, 0, 0]
+}
+
+test "a travel share is rounded once for the whole task" {
+  trip = LineTerms { ..modeling, hourly: 0.60, increment: Increment {}, percent_billed: 50 }
+  parts = List.filled_by(4, issued => trip.price(entry("Bo", "travel", issued + 1), [], issued))
+  expect parts.map(line => line.fees.billed) == [0.01, 0, 0.01, 0]
+}
+
+test "a write-down on added time is limited to what that time charges" {
+  day = entry("Bo", "build", 480)
+  expect modeling.price(day, [write_down("Bo", "build", 43.75)], issued: 455).fees.billed == 0
+  expect modeling.price(day, [write_down("Bo", "build", 43.76)], issued: 455) fails Unpriced {
+    reason: :written_down_beyond(43.75),
+    ..,
+  }
 }
