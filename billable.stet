@@ -16,6 +16,8 @@ import ./src/report
 import ./src/timesheet
 import ./src/volume
 
+pub type PhaseTotal = phases.PhaseTotal
+
 pub type Money = money.Money
 pub type Amount = money.Amount
 pub type Hundredths = money.Hundredths
@@ -78,9 +80,9 @@ pub fn price(
   // The rules are repeated here, on the function that users call, so that they cover its body too.
   claim if succeeds {
     billing.are_as_agreed(result.phases, terms)
-      and billing.keep_to_caps(result.phases, terms)
+      and billing.keep_to_caps(result.phases, terms, [])
       and billing.account_for(result.phases, entries, write_downs)
-      and result.adds_up(terms, spent)
+      and result.adds_up(terms, spent, [])
       and result.is_for(terms)
       and result.lists(spent)
       and not expenses.has_stray(terms, spent)

@@ -5,7 +5,7 @@ import ./expenses { Expense, UnknownProject }
 import ./fees { Fees, Step }
 import ./lines { Line, Unpriced, WriteDown }
 import ./money { Amount }
-import ./phases { PhaseBill }
+import ./phases { PhaseBill, PhaseTotal }
 import ./rates { RateCard }
 import ./timesheet { DailyTask, Entry }
 import ./volume
@@ -28,12 +28,12 @@ pub fn price(
   spent: [Expense] = [],
 ) -> Bill {
   claim if succeeds {
-    are_as_agreed(result.phases, terms) and result.adds_up(terms, spent)
+    are_as_agreed(result.phases, terms) and result.adds_up(terms, spent, [])
   }
 
   claim if succeeds { account_for(result.phases, entries, write_downs) }
   claim if succeeds { result.is_for(terms) and result.lists(spent) }
-  claim if succeeds { keep_to_caps(result.phases, terms) }
+  claim if succeeds { keep_to_caps(result.phases, terms, []) }
 
   claim never panics
 
@@ -113,16 +113,22 @@ fn price_lines(terms: Agreement, days: [Entry], write_downs: [WriteDown]) -> Lis
   days.map(day => lines.price(terms, card, day, by_work.get(day.work) else []))
 }
 
-fn total_up(terms: Agreement, take by_phase: List<PhaseBill>, spent: [Expense]) -> Bill {
+pub fn total_up(
+  terms: Agreement,
+  take by_phase: List<PhaseBill>,
+  spent: [Expense],
+  earlier: [PhaseTotal] = [],
+) -> Bill {
   proved require every phase in by_phase { phase.fees.reduction(:volume) == 0 }
   claim if succeeds {
-    identical(result.phases, old by_phase) and result.adds_up(terms, spent)
+    identical(result.phases, old by_phase) and result.adds_up(terms, spent, earlier)
   }
 
   claim if succeeds { result.is_for(terms) and result.lists(spent) }
 
   capped = fees.total(by_phase.map(phase => phase.fees))
-  discount = volume.discount(terms.volume_discounts, capped.billed)
+  discount =
+    volume.added_discount(terms.volume_discounts, phases.total_billed(earlier), capped.billed)
   total = capped.after(:volume, capped.billed - discount)
   expense_total = expenses.total(terms, spent)
 
@@ -140,28 +146,33 @@ fn total_up(terms: Agreement, take by_phase: List<PhaseBill>, spent: [Expense]) 
 // Each phase appears once and keeps to its cap, and holds only its own lines, priced as agreed.
 pub spec fn are_as_agreed(bills: [PhaseBill], terms: Agreement) -> Bool {
   phases.has_each_phase_once(bills) and every phase in bills {
-    phase.follows(terms)
+    phase.follows(terms, [])
       and every line in phase.lines { line.follows(terms) and phases.phase_of(line) == phase.id }
   }
 }
 
 // No cap is exceeded. If earlier invoices already did that, this one adds nothing.
-pub spec fn keep_to_caps(bills: [PhaseBill], terms: Agreement) -> Bool {
+pub spec fn keep_to_caps(bills: [PhaseBill], terms: Agreement, earlier: [PhaseTotal]) -> Bool {
   every phase in bills {
     if terms.phase(phase.id.project, phase.id.name) is some(agreed) and agreed.cap is some(cap) {
-      agreed.billed_before + phase.fees.billed <= cap or phase.fees.billed == 0
+      agreed.billed_before + phases.billed_on(earlier, phase.id) + phase.fees.billed <= cap
+        or phase.fees.billed == 0
     }
   }
 }
 
-// The totals are those of the phases, step by step, less the volume discount, plus the expenses at
-// cost.
-pub spec fn Bill.adds_up(self, terms: Agreement, spent: [Expense]) -> Bool {
+// The totals are those of the phases, step by step, less what they add to the volume discount on
+// the earlier ones, plus the expenses at cost.
+pub spec fn Bill.adds_up(self, terms: Agreement, spent: [Expense], earlier: [PhaseTotal]) -> Bool {
   capped = Amount.of(@phases.sum(phase => phase.fees.billed)) else return false
+  before = Amount.of(earlier.sum(total => total.billed)) else return false
+  so_far = Amount.of(before + capped) else return false
+  discount = volume.discount(terms.volume_discounts, so_far)
+    - volume.discount(terms.volume_discounts, before)
 
   @fees.original == @phases.sum(phase => phase.fees.original)
-    and @fees.billed == capped - volume.discount(terms.volume_discounts, capped)
-    and @fees.reduction(:volume) == volume.discount(terms.volume_discounts, capped)
+    and @fees.billed == capped - discount
+    and @fees.reduction(:volume) == discount
     and every step: Step {
       step is :volume or @fees.reduction(step) == @phases.sum(phase => phase.fees.reduction(step))
     }

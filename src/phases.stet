@@ -3,6 +3,7 @@
 import ./agreement { Agreement, Phase }
 import ./fees { Fees, Step }
 import ./lines { Line }
+import ./money { Amount, Money }
 
 pub data PhaseId { project: Text, name: Text }
 
@@ -10,16 +11,20 @@ pub PhaseId is Shown {
   fn text(self) -> Text { "{@project} / {@name}" }
 }
 
+// The `billed_before` in `terms` includes what a ledger has billed.
 pub data PhaseBill { id: PhaseId, terms: Phase, lines: List<Line>, fees: Fees }
+
+// What a phase came to on one earlier invoice, after its cap.
+pub data PhaseTotal { id: PhaseId, billed: Amount }
 
 // Returns the phases by project, and then in the order that their work began. The agreement has to
 // have passed its check.
-pub fn gather(terms: Agreement, priced: [Line]) -> List<PhaseBill> {
+pub fn gather(terms: Agreement, priced: [Line], earlier: [PhaseTotal] = []) -> List<PhaseBill> {
   proved require are_uncapped(priced)
   proved require every line in priced { terms.phase(line.work.project, line.phase) is not none }
   claim if succeeds {
     every phase in result {
-      phase.follows(terms)
+      phase.follows(terms, earlier)
         and phase.lines.size > 0
         and phase.lines == priced.filter(line => phase_of(line) == phase.id)
     }
@@ -36,14 +41,16 @@ pub fn gather(terms: Agreement, priced: [Line]) -> List<PhaseBill> {
     recorded_minutes(result) == priced.sum(line => line.recorded_minutes)
   }
 
+  history = earlier.group_by(total => total.id)
   groups = priced.group_by(phase_of)
   proof sum_by_groups(priced, phase_of, groups, line => line.recorded_minutes)
   spec entries = groups.entry_list()
-  bills = groups.entry_list().map(group => bill_phase(terms, group.key, group.value))
+  bills = groups.entry_list()
+    .map(group => bill_phase(terms, group.key, group.value, history.get(group.key) else []))
   prove every i in 0..bills.size {
     bills[i].id == entries[i].key
       and identical(bills[i].lines, entries[i].value)
-      and bills[i].follows(terms)
+      and bills[i].follows(terms, earlier)
   }
 
   prove recorded_minutes(bills) == priced.sum(line => line.recorded_minutes)
@@ -56,35 +63,46 @@ pub fn phase_of(line: Line) -> PhaseId {
   PhaseId { project: line.work.project, name: line.phase }
 }
 
-fn bill_phase(terms: Agreement, id: PhaseId, group: [Line]) -> PhaseBill {
+// `earlier` are this phase's totals.
+fn bill_phase(terms: Agreement, id: PhaseId, group: [Line], earlier: [PhaseTotal]) -> PhaseBill {
   proved require are_uncapped(group), terms.phase(id.project, id.name) is not none
   claim if succeeds {
-    result.id == id and identical(result.lines, group) and result.follows(terms)
+    result.id == id and identical(result.lines, group) and result.follows(terms, earlier)
   }
 
-  phase = terms.phase(id.project, id.name) else panic("a checked agreement has each task's phase")
+  agreed = terms.phase(id.project, id.name) else panic("a checked agreement has each task's phase")
+  phase = Phase { ..agreed, billed_before: money.add(agreed.billed_before, total_billed(earlier)) }
   uncapped = fees.total(group.map(line => line.fees))
   billed = if phase.room() is some(room) { min(uncapped.billed, room) } else { uncapped.billed }
   PhaseBill { id, terms: phase, lines: group, fees: uncapped.after(:caps, billed) }
 }
 
+pub fn total_billed(totals: [PhaseTotal]) -> Amount {
+  money.total(totals.map(total => total.billed))
+}
+
 // The phase bills what its lines come to, or all that its cap has left if that's less. The
 // difference is put down to the cap, and each other step gave away what it did on the lines.
-pub spec fn PhaseBill.follows(self, terms: Agreement) -> Bool {
+pub spec fn PhaseBill.follows(self, terms: Agreement, earlier: [PhaseTotal]) -> Bool {
   uncapped = @lines.sum(line => line.fees.billed)
 
   terms.phase(@id.project, @id.name) is some(agreed)
-    and @terms == agreed
+    and @terms.cap == agreed.cap
+    and @terms.billed_before == agreed.billed_before + billed_on(earlier, @id)
     and @fees.original == @lines.sum(line => line.fees.original)
     and match agreed.cap {
       none => @fees.billed == uncapped
-      some(cap) => @fees.billed == min(uncapped, max(cap - agreed.billed_before, 0))
+      some(cap) => @fees.billed == min(uncapped, max(cap - @terms.billed_before, 0))
     }
     and @fees.reduction(:caps) == uncapped - @fees.billed
     and @fees.reduction(:volume) == 0
     and every step: Step {
       step is :caps or @fees.reduction(step) == @lines.sum(line => line.fees.reduction(step))
     }
+}
+
+pub spec fn billed_on(totals: [PhaseTotal], id: PhaseId) -> Money {
+  totals.filter(total => total.id == id).sum(total => total.billed)
 }
 
 // What's billed can be worked out from the lines and the cap.

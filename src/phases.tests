@@ -49,3 +49,18 @@ test "write-downs come before the cap, so the two don't both give away the same 
   expect (bill.fees.billed, bill.fees.reduction(:write_downs), bill.fees.reduction(:caps))
     == (200, 40, 60)
 }
+
+test "a phase's earlier totals count on top of `billed_before`, and another phase's don't" {
+  terms = with_discovery(Phase { cap: 1000, billed_before: 500 })
+  discovery = PhaseId { project: "Atlas", name: "Discovery" }
+  earlier = [
+    PhaseTotal { id: discovery, billed: 150 },
+    PhaseTotal { id: PhaseId { ..discovery, project: "Borealis" }, billed: 900 },
+    PhaseTotal { id: discovery, billed: 250 },
+  ]
+
+  priced = billing.price(terms, [entry("Ann", "design", 60)]).phases[0].lines
+  phase = gather(terms, priced, earlier)[0]
+  expect (phase.terms.billed_before, phase.fees.billed, phase.fees.reduction(:caps))
+    == (900, 100, 200)
+}

@@ -1,6 +1,6 @@
 // Volume discounts, which work like tax brackets: each percentage applies only to its own band.
 
-import ./money { Amount, Money, Percent }
+import ./money { Amount, Money, Percent, TooLarge }
 
 // A tier's band runs from `above` to the next tier's threshold.
 pub data Tier { above: Amount, percent: Percent }
@@ -22,6 +22,12 @@ pub fn discount(tiers: [Tier], fees: Amount) -> Amount {
   }
 
   Money.units(Int((exact + 50_00) / 100_00))
+}
+
+// Returns what `fees` add to the discount on the fees `before` them. Both discounts are rounded
+// before one is taken from the other, so the parts of a ledger add up to the discount on the whole.
+pub fn added_discount(tiers: [Tier], before: Amount, fees: Amount) -> Amount fails TooLarge {
+  discount(tiers, money.add(before, fees)) - discount(tiers, before)
 }
 
 fn by_threshold(tiers: [Tier]) -> List<Tier> {

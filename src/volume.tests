@@ -17,3 +17,12 @@ test "the largest fees can be waived in full" {
   most: Amount = Money.units(Int.max_value())
   expect discount([Tier { above: 0, percent: 100 }], most) == most
 }
+
+test "added fees are discounted in the bands that they reach, and no cent drifts" {
+  five_percent = [Tier { above: 100_000, percent: 5 }]
+  expect added_discount(five_percent, 56_000, 28_000) == 0
+  expect added_discount(five_percent, 84_000, 28_000) == 600
+  expect added_discount(five_percent, 112_000, 28_000) == 1400
+  expect added_discount(five_percent, 100_000, 0.10) == 0.01
+  expect added_discount(five_percent, 100_000.10, 0.10) == 0
+}
