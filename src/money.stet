@@ -32,6 +32,15 @@ pub fn total(amounts: [Amount]) -> Amount fails TooLarge {
   sum
 }
 
+pub fn total_minutes(parts: [Minutes]) -> Minutes fails TooLarge {
+  claim fails == (parts.sum() > Int.max_value())
+  claim if succeeds { result == parts.sum() }
+
+  var sum: Minutes = 0
+  for minutes in parts { sum = sum.checked_add(minutes) else fail TooLarge {} }
+  sum
+}
+
 // Prices time at an hourly rate, to the nearest cent. Half a cent rounds up.
 pub fn fee_for(minutes: Minutes, hourly: Amount) -> Amount fails TooLarge {
   claim fails == ((hourly.units * minutes + 30) / 60 > Int.max_value())
