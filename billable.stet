@@ -16,8 +16,6 @@ import ./src/report
 import ./src/timesheet
 import ./src/volume
 
-pub type PhaseTotal = phases.PhaseTotal
-
 pub type Money = money.Money
 pub type Amount = money.Amount
 pub type Hundredths = money.Hundredths
@@ -42,11 +40,13 @@ pub type DailyTask = timesheet.DailyTask
 pub type Entry = timesheet.Entry
 pub type WriteDown = lines.WriteDown
 pub type Expense = expenses.Expense
+pub type ExpenseId = expenses.ExpenseId
 
 // What pricing works out.
 pub type Bill = billing.Bill
 pub type PhaseId = phases.PhaseId
 pub type PhaseBill = phases.PhaseBill
+pub type PhaseTotal = phases.PhaseTotal
 pub type Line = lines.Line
 pub type LineTerms = lines.LineTerms
 pub type Fees = fees.Fees

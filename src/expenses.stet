@@ -8,6 +8,17 @@ import ./money { Amount }
 pub data Expense { date: time.Date, project: Text, description: Text, amount: Amount }
 pub Expense is csv.Csv
 
+// A ledger treats the expenses that share these as one, and goes by their total.
+pub data ExpenseId { date: time.Date, project: Text, description: Text }
+
+pub ExpenseId is Shown {
+  fn text(self) -> Text { "\"{@description}\" on {@date}, {@project}" }
+}
+
+pub fn Expense.id(self) -> ExpenseId {
+  ExpenseId { date: @date, project: @project, description: @description }
+}
+
 pub data UnknownProject { expense: Expense }
 
 UnknownProject is Shown {

@@ -3,6 +3,7 @@
 
 import ./agreement { Agreement }
 import ./billing
+import ./expenses { Expense, ExpenseId }
 import ./lines { Line, LineTerms, Unpriced, WriteDown }
 import ./money { Amount, Minutes, TooLarge }
 import ./timesheet { DailyTask, Entry }
@@ -29,6 +30,7 @@ pub type NeedsCredit =
   | fewer_minutes(work: DailyTask, given: Minutes, issued: Minutes)
   | lower_write_downs(work: DailyTask, given: Amount, issued: Amount)
   | written_down_beyond(work: DailyTask, added: Amount, fee: Amount)
+  | lower_expense(id: ExpenseId, given: Amount, issued: Amount)
 
 NeedsCredit is Shown {
   fn text(self) -> Text {
@@ -39,6 +41,8 @@ NeedsCredit is Shown {
         "{work}: the write-downs come to {given}, which is less than the {issued} already issued"
       :written_down_beyond(work, added, fee) =>
         "{work}: the added write-downs of {added} are more than the added fee of {fee}"
+      :lower_expense(id, given, issued) =>
+        "{id}: the expenses come to {given}, which is less than the {issued} already issued"
     }
   }
 }
@@ -113,4 +117,34 @@ fn added_write_downs(work: DailyTask, issued: [WriteDown], given: [WriteDown]) -
 
 fn total_amount(write_downs: [WriteDown]) -> Amount fails TooLarge {
   money.total(write_downs.map(write_down => write_down.amount))
+}
+
+// Returns each expense that's new, and one row for the increase of each that has grown.
+pub fn new_expenses(issued: [Expense], given: [Expense]) -> List<Expense> {
+  before = totals_by_id(issued)
+  whole = totals_by_id(given)
+  var rows = List<Expense>(), seen = Set<ExpenseId>()
+  for expense in given {
+    id = expense.id()
+    billed = before.get(id) else {
+      rows.push(expense)
+      continue
+    }
+
+    if not seen.add(id) { continue }
+    if whole[id] < billed { fail NeedsCredit.lower_expense(id, whole[id], billed) }
+    if whole[id] > billed { rows.push(Expense { ..expense, amount: whole[id] - billed }) }
+  }
+
+  rows
+}
+
+fn totals_by_id(spent: [Expense]) -> Map<ExpenseId, Amount> fails TooLarge {
+  var totals = Map<ExpenseId, Amount>()
+  for expense in spent {
+    id = expense.id()
+    totals[id] = money.add(totals.get(id) else 0, expense.amount)
+  }
+
+  totals
 }
