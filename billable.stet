@@ -2,12 +2,16 @@
 
 pub module
 
+import time
 import ./src/agreement
 import ./src/billing
 import ./src/expenses
 import ./src/fees
+import ./src/increases
 import ./src/inputs
 import ./src/invoice
+import ./src/issuing
+import ./src/ledger
 import ./src/lines
 import ./src/money
 import ./src/phases
@@ -52,6 +56,13 @@ pub type LineTerms = lines.LineTerms
 pub type Fees = fees.Fees
 pub type Step = fees.Step
 
+// A client's ledger.
+pub type Ledger = ledger.Ledger
+pub type IssuedInvoice = ledger.IssuedInvoice
+pub type IssuedLine = increases.IssuedLine
+pub type Issued = issuing.Issued
+pub type Period = billing.Period
+
 // The ways that reading and pricing can fail.
 pub type Malformed = inputs.Malformed
 pub type Mistake = agreement.Mistake
@@ -59,6 +70,8 @@ pub type Unpriced = lines.Unpriced
 pub type Reason = lines.Reason
 pub type UnknownProject = expenses.UnknownProject
 pub type TooLarge = money.TooLarge
+pub type Unissued = issuing.Unissued
+pub type NeedsCredit = increases.NeedsCredit
 
 pub fn read_agreement(json: Str) -> Agreement fails Malformed { inputs.read_agreement(json) }
 pub fn read_entries(csv: Str) -> List<Entry> fails Malformed { inputs.read_entries(csv) }
@@ -95,6 +108,19 @@ pub fn price(
   claim if fails UnknownProject(_) { expenses.has_stray(terms, spent) }
 
   billing.price(terms, entries, write_downs, spent)
+}
+
+// Bills what the records add to `book`, up to and including `through`. `Ledger(terms)` starts one.
+// To issue the invoice, keep the ledger that's returned. To preview it, keep the old one.
+pub fn issue(
+  take book: Ledger,
+  through: time.Date,
+  terms: Agreement,
+  entries: [Entry],
+  write_downs: [WriteDown] = [],
+  spent: [Expense] = [],
+) -> Issued fails Mistake | Unissued | NeedsCredit | Unpriced | UnknownProject | TooLarge {
+  issuing.issue(book, through, terms, entries, write_downs, spent)
 }
 
 pub fn client_invoice(bill: Bill) -> Text { invoice.render(bill) }

@@ -1,14 +1,14 @@
 // Uses the library as another project would.
 
 const terms: [u8] = embed "example/agreement.json"
-const time: [u8] = embed "example/time.csv"
+const worked: [u8] = embed "example/time.csv"
 const waived: [u8] = embed "example/write-downs.csv"
 const spent: [u8] = embed "example/expenses.csv"
 
 test "every kind of record reaches the bill, and each document is the right one" {
   bill = price(
     read_agreement(terms.utf8_lossy()),
-    read_entries(time.utf8_lossy()),
+    read_entries(worked.utf8_lossy()),
     read_write_downs(waived.utf8_lossy()),
     read_expenses(spent.utf8_lossy()),
   )
@@ -20,7 +20,7 @@ test "every kind of record reaches the bill, and each document is the right one"
 }
 
 test "write-downs and expenses can be left out" {
-  bill = price(read_agreement(terms.utf8_lossy()), read_entries(time.utf8_lossy()))
+  bill = price(read_agreement(terms.utf8_lossy()), read_entries(worked.utf8_lossy()))
   expect (bill.fees.reduction(:write_downs), bill.expense_total, bill.amount_due) == (0, 0, 2813.44)
 }
 
@@ -28,7 +28,7 @@ test "write-downs and expenses can be left out" {
 fn documents_with(name: Str, new_name: Str) -> Text {
   bill = price(
     read_agreement(terms.utf8_lossy().replace(name, new_name)),
-    read_entries(time.utf8_lossy().replace(name, new_name)),
+    read_entries(worked.utf8_lossy().replace(name, new_name)),
     read_write_downs(waived.utf8_lossy().replace(name, new_name)),
     read_expenses(spent.utf8_lossy().replace(name, new_name)),
   )

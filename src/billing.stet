@@ -1,10 +1,11 @@
 // Turns an agreement and a period's records into a Bill.
 
+import time
 import ./agreement { Agreement, Mistake }
 import ./expenses { Expense, UnknownProject }
 import ./fees { Fees, Step }
 import ./lines { Line, Unpriced, WriteDown }
-import ./money { Amount }
+import ./money { Amount, Minutes }
 import ./phases { PhaseBill, PhaseTotal }
 import ./rates { RateCard }
 import ./timesheet { DailyTask, Entry }
@@ -19,6 +20,16 @@ pub data Bill {
   expenses: List<Expense>,
   expense_total: Amount,
   amount_due: Amount,
+  period: Period? = none,
+}
+
+// Where a bill stands in its ledger.
+pub data Period {
+  number: Int,
+  through: time.Date,
+  previous: time.Date?,  // The previous invoice's `through`.
+  waiting_minutes: Minutes,
+  fees_to_date: Fees,  // These include this bill's.
 }
 
 pub fn price(

@@ -103,7 +103,7 @@ pub fn price(terms: Agreement, card: RateCard, day: Entry, write_downs: [WriteDo
 // Prices the whole of a daily task, less its first `issued` minutes, which were billed on the same
 // terms. Pricing just the added minutes would round the task twice.
 internal fn LineTerms.price(
-  take self,
+  self,
   day: Entry,
   write_downs: [WriteDown],
   issued: Minutes = 0,

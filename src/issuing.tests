@@ -1,0 +1,142 @@
+import ./agreement { Phase, Task }
+import ./money { Amount, TooLarge }
+import ./rates { Rate }
+import ./samples { entry, march, plain_agreement, write_down }
+import ./volume { Tier }
+
+// Ann's hour on the 2nd has been billed, at 300.
+fn first(terms: Agreement = plain_agreement()) -> Ledger {
+  issue(Ledger(terms), march(10), terms, [entry("Ann", "design", 60)]).ledger
+}
+
+fn fare(day: Int, project: Str = "Atlas") -> Expense {
+  Expense { date: march(day), project, description: "Train", amount: 80 }
+}
+
+test "records after the date wait, even if they couldn't be priced" {
+  terms = plain_agreement()
+  bill = issue(
+    Ledger(terms),
+    march(1),
+    terms,
+    [entry("Bo", "build", 30, day: 1), entry("Cy", "golf", 45), entry("Bo", "build", 15)],
+    [write_down("Ann", "design", 1000)],
+    [fare(2, "Cygnus"), fare(1)],
+  ).bill
+  expect (bill.fees.billed, bill.expenses) == (60, [fare(1)])
+  expect bill.period == Period {
+    number: 1,
+    through: march(1),
+    previous: none,
+    waiting_minutes: 60,
+    fees_to_date: bill.fees,
+  }
+}
+
+test "a year's volume discount is what one invoice for the year would get" {
+  terms = Agreement {
+    ..plain_agreement(),
+    rates: [Rate { hourly: 28_000 }],
+    volume_discounts: [Tier { above: 100_000, percent: 5 }],
+  }
+
+  year = List.filled_by(12, at => entry("Ann", "design", 60, day: at + 1))
+  var book = Ledger(terms), due = List<Amount>()
+  for month in year {
+    next = issue(book, month.work.date, terms, year)
+    due.push(next.bill.amount_due)
+    book = next.ledger
+  }
+
+  expect due.map(amount => amount.units / 100)
+    == [28_000, 28_000, 28_000, 27_400] + List.filled(8, 26_600)
+  expect due.sum() == 324_200 and billing.price(terms, year).amount_due == 324_200
+}
+
+test "no cent drifts as a task grows" {
+  terms = Agreement { ..plain_agreement(), rates: [Rate { hourly: 100 }] }
+  var book = Ledger(terms), due = List<Amount>()
+  for minutes in 1..=3 {
+    next = issue(book, march(2), terms, [entry("Ann", "design", minutes)])
+    due.push(next.bill.amount_due)
+    book = next.ledger
+  }
+
+  expect due == [1.67, 1.66, 1.67]
+}
+
+test "new tiers discount only the new fees, and `billed_before` doesn't count toward them" {
+  var terms = Agreement {
+    ..plain_agreement(),
+    volume_discounts: [Tier { above: 0, percent: 10 }, Tier { above: 400, percent: 50 }],
+  }
+
+  terms.projects["Atlas"].phases["Discovery"] = Phase { billed_before: 9000 }
+  bill = issue(first(), march(20), terms, [entry("Bo", "design", 60)]).bill
+  expect bill.fees.reduction(:volume) == 20  // A tenth of 100, and half of 20.
+}
+
+test "what a cap cut off isn't billed when the cap is raised" {
+  var terms = plain_agreement()
+  terms.projects["Atlas"].phases["Discovery"] = Phase { cap: 200 }
+  book = first(terms)
+  terms.projects["Atlas"].phases["Discovery"] = Phase { cap: 1000 }
+  expect issue(book, march(20), terms, [entry("Ann", "design", 60)]) fails Unissued.nothing_new(_)
+  expect issue(book, march(20), terms, [entry("Ann", "design", 72)]).bill.amount_due == 60
+}
+
+test "late time counts against the cap of the phase that it was first billed in" {
+  var terms = plain_agreement()
+  terms.projects["Atlas"].phases["Discovery"] = Phase { cap: 350, billed_before: 10 }
+  terms.projects["Atlas"].tasks["design"] = Task { phase: "Delivery" }
+  bill = issue(first(), march(20), terms, [entry("Ann", "design", 120)]).bill
+  expect bill.phases.map(phase => "{phase.id} {phase.fees.billed}") == ["Atlas / Discovery 40.00"]
+}
+
+test "a line or an expense for nothing is new, but only once" {
+  terms = plain_agreement()
+  (entries, spent): (List<Entry>, List<Expense>) =
+    each(([entry("Bo", "build", 0)], []), ([], [Expense { ..fare(2), amount: 0 }]))
+  second = issue(first(), march(10), terms, entries, spent: spent)
+  expect (second.bill.amount_due, second.ledger.invoices.size) == (0, 2)
+  expect issue(second.ledger, march(10), terms, entries, spent: spent) fails Unissued.nothing_new(_)
+}
+
+test "an invoice has to follow on from its ledger" {
+  terms = plain_agreement()
+  more = [entry("Bo", "build", 60)]
+  expect issue(first(), march(9), terms, more) fails Unissued.before_previous(_, _)
+  expect issue(
+    first(),
+    march(10),
+    Agreement { ..terms, client: "Zenith" },
+    more,
+  ) fails Unissued.other_client("Acme", "Zenith")
+  expect issue(
+    first(),
+    march(10),
+    Agreement { ..terms, currency: "EUR" },
+    more,
+  ) fails Unissued.other_currency("USD", "EUR")
+}
+
+test "a project can be dropped from the agreement only if none of its phases was billed" {
+  var terms = plain_agreement()
+  book = issue(first(), march(10), terms, [], spent: [fare(2, "Borealis")]).ledger
+  _ = terms.projects.swap_remove("Borealis")
+  expect issue(book, march(10), terms, [], spent: [fare(2, "Borealis"), fare(3)]).bill.amount_due
+    == 80
+  _ = terms.projects.swap_remove("Atlas")
+  expect issue(book, march(10), terms, []) fails Unissued.missing_phase(_)
+}
+
+test "totals to date that don't fit are refused" {
+  var terms = Agreement { ..plain_agreement(), rates: [Rate { hourly: 0.60 }] }  // A cent a minute.
+  terms.staff["Ann"].standard_rate = 0.60
+  most = Int.max_value()
+  book = first(terms)
+  expect issue(book, march(10), terms, [
+    entry("Ann", "build", most - 60),
+  ]).bill.period?.fees_to_date.billed.units == most
+  expect issue(book, march(10), terms, [entry("Ann", "build", most - 59)]) fails TooLarge {}
+}
