@@ -124,6 +124,7 @@ pub fn issue(
 }
 
 pub fn client_invoice(bill: Bill) -> Text { invoice.render(bill) }
+pub fn draft_invoice(bill: Bill) -> Text { invoice.render(bill, "Draft invoice") }
 pub fn internal_report(bill: Bill) -> Text { report.render(bill) }
 
 // Any two ways of typing in the same time give the same bill, or the same refusal.
@@ -164,5 +165,8 @@ pub proof fn invoice_shows_nothing_internal(a: Bill, b: Bill) {
     text_a == text_b
   }
 
-  invoice.shows_nothing_else(a, b)
+  claim if draft_invoice(a) returns text_a and draft_invoice(b) returns text_b { text_a == text_b }
+
+  invoice.shows_nothing_else(a, b, "Invoice")
+  invoice.shows_nothing_else(a, b, "Draft invoice")
 }

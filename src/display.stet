@@ -1,6 +1,7 @@
 // How the invoice and the report write their figures.
 
 import printf
+import time
 import unicode
 import ./billing { Bill }
 import ./money { Minutes, Money }
@@ -10,8 +11,13 @@ pub fn amount(value: Money) -> Text { value.text().with_commas() }
 // Hours and minutes are exact, where decimal hours would have to be rounded.
 pub fn duration(minutes: Minutes) -> Text { "{minutes / 60}:{(minutes % 60).zero_pad(2)}" }
 
-pub fn heading(title: Str, bill: Bill) -> Text {
-  printf.replace_control_chars("{title} for {bill.client}, in {bill.currency}")
+pub fn heading(title: Str, bill: Bill, ending: Str = "") -> Text {
+  printf.replace_control_chars("{title} for {bill.client}, in {bill.currency}{ending}")
+}
+
+// A record is late if the previous invoice's date already covered it.
+pub fn late_mark(date: time.Date, previous: time.Date?) -> Str {
+  if previous is some(through) and date <= through { " (late)" } else { "" }
 }
 
 const max_label_chars = 80

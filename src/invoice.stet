@@ -3,8 +3,9 @@
 
 part proofs/invoice
 
+import time
 import ./billing { Bill }
-import ./display { amount, duration }
+import ./display { amount, duration, late_mark }
 import ./lines { Line }
 import ./money { Amount, Minutes, Money }
 import ./phases { PhaseBill }
@@ -18,11 +19,16 @@ type Row =
   | reduction(label: Text, value: Money)
   | total(label: Text, value: Money)
 
-pub fn render(bill: Bill) -> Text {
+pub fn render(bill: Bill, title: Str = "Invoice") -> Text {
   var cells: List<List<Text>> = [["", "Time", "Rate", "Amount"]]
   cells.append(all_rows(bill).map(row => row.cells()))
   body = display.columns(cells, [:left, :right, :right, :right])
-  "{display.heading("Invoice", bill)}\n\n{body}"
+  "{heading(bill, title)}\n\n{body}"
+}
+
+fn heading(bill: Bill, title: Str) -> Text {
+  period = bill.period else return display.heading(title, bill)
+  display.heading("{title} {period.number}", bill, ", through {period.through}")
 }
 
 fn Row.cells(self) -> List<Text> {
@@ -47,11 +53,16 @@ fn all_rows(bill: Bill) -> List<Row> {
 
 fn fee_rows(bill: Bill) -> List<Row> {
   claim if bill.is_consistent() { add_up_to(result, bill.fees.billed) }
-  claim has_rows_for(bill.phases)
+  claim has_rows_for(bill.phases, bill.period?.previous)
 
-  var rows = bill.phases.flat_map(phase_rows)
+  previous = bill.period?.previous
+  var rows = bill.phases.flat_map(phase => phase_rows(phase, previous))
   proof if bill.is_consistent() {
-    charges_join(bill.phases, phase_rows, phase => phase.fees.billed.units)
+    charges_join(
+      bill.phases,
+      phase => phase_rows(phase, previous),
+      phase => phase.fees.billed.units,
+    )
   }
 
   rows.append(reduction_rows("Volume discount", bill.fees.reduction(:volume)))
@@ -59,13 +70,13 @@ fn fee_rows(bill: Bill) -> List<Row> {
   rows
 }
 
-fn phase_rows(phase: PhaseBill) -> List<Row> {
+fn phase_rows(phase: PhaseBill, previous: time.Date?) -> List<Row> {
   claim if phase.is_consistent() { add_up_to(result, phase.fees.billed) }
 
   var rows: List<Row> = [:title("{phase.id}")]
-  rows.append(phase.lines.flat_map(line_rows))
+  rows.append(phase.lines.flat_map(line => line_rows(line, previous)))
   proof if phase.is_consistent() {
-    charges_join(phase.lines, line_rows, line => line.fees.billed.units)
+    charges_join(phase.lines, line => line_rows(line, previous), line => line.fees.billed.units)
   }
 
   if phase.terms.cap is some(cap) {
@@ -81,10 +92,11 @@ fn phase_rows(phase: PhaseBill) -> List<Row> {
   rows
 }
 
-fn line_rows(line: Line) -> List<Row> {
+fn line_rows(line: Line, previous: time.Date?) -> List<Row> {
   claim if line.is_consistent() { charged(result) == line.fees.billed.units }
 
-  label = "  {line.work.date}  {line.work.person} ({line.role}): {line.work.task}"
+  late = late_mark(line.work.date, previous)
+  label = "  {line.work.date}  {line.work.person} ({line.role}): {line.work.task}{late}"
   var rows: List<Row> = [:work(label, line.billed_minutes, line.hourly, line.time_fee)]
   rows.append(reduction_rows("              Travel reduction", line.fees.reduction(:travel)))
   rows.append(reduction_rows("              Courtesy reduction", line.fees.reduction(:write_downs)))
@@ -95,14 +107,11 @@ fn expense_rows(bill: Bill) -> List<Row> {
   claim if bill.is_consistent() { add_up_to(result, bill.expense_total) }
 
   var rows: List<Row> = [:gap, :title("Expenses")]
-  rows.append(
-    bill.expenses.map(
-      expense => Row.charge(
-        "  {expense.date}  {expense.project}: {expense.description}",
-        expense.amount,
-      )
-    )
-  )
+  rows.append(bill.expenses.map(expense => {
+    late = late_mark(expense.date, bill.period?.previous)
+    Row.charge("  {expense.date}  {expense.project}: {expense.description}{late}", expense.amount)
+  }))
+
   rows.push(:total("Total expenses", bill.expense_total))
   rows
 }
@@ -130,10 +139,14 @@ spec fn charged(rows: [Row]) -> Int {
 }
 
 // The two bills agree on all that a client may see. This leaves out the original fees, what the
-// rates and the increments gave away, the recorded minutes and the write-downs themselves.
+// rates and the increments gave away, the recorded minutes, the write-downs themselves, the time
+// that's waiting and the fees to date.
 pub spec fn look_alike(a: Bill, b: Bill) -> Bool {
   a.client == b.client
     and a.currency == b.currency
+    and a.period?.number == b.period?.number
+    and a.period?.through == b.period?.through
+    and a.period?.previous == b.period?.previous
     and a.phases.size == b.phases.size
     and (every at, phase in a.phases { phases_look_alike(phase, b.phases[at]) })
     and a.fees.reduction(:volume) == b.fees.reduction(:volume)

@@ -3,7 +3,7 @@ import ./billing
 import ./deals { Cost, Deal, Time }
 import ./lines { WriteDown }
 import ./reading { cents_in, figure, hours, rows_of }
-import ./samples { entry, full_bill, plain_agreement }
+import ./samples { entry, full_bill, plain_agreement, second_bill }
 
 test "an invoice shows how its total was reached" {
   expect render(full_bill()).lines() == [
@@ -172,4 +172,36 @@ test "a long description is printed whole, and doesn't push the other rows' figu
   printed = render(bill)
   expect printed.contains(description)
   expect printed.lines().filter(line => not line.contains(description)).all(line => line.size <= 80)
+}
+
+test "a ledger's invoice has its number and date, and marks what's late" {
+  expect render(second_bill()).lines() == [
+    "Invoice 2 for Acme, in USD, through 2026-03-04",
+    "",
+    "                                                       Time    Rate  Amount",
+    "Atlas / Discovery",
+    "  2026-03-03  Ann (partner): design (late)             0:30  300.00  150.00",
+    "              Courtesy reduction                                     -40.00",
+    "  2026-03-04  Bo (analyst): design                     1:00  120.00  120.00",
+    "  Over the cap of 1,000.00, with 800.00 billed before                -30.00",
+    "  Phase total                                                        200.00",
+    "",
+    "Volume discount                                                      -10.00",
+    "Total fees                                                           190.00",
+    "",
+    "Expenses",
+    "  2026-03-03  Atlas: Train (late)                                      5.50",
+    "  2026-03-04  Atlas: Train                                            80.00",
+    "Total expenses                                                        85.50",
+    "",
+    "Amount due                                                           275.50",
+  ]
+}
+
+test "a ledger's invoice shows nothing internal either" (
+  standard_cents: u32,
+  reason: Text,
+  waiting: u32,
+) {
+  expect render(second_bill(Money.units(standard_cents), reason, waiting)) == render(second_bill())
 }

@@ -1,35 +1,41 @@
 // The firm's internal report of the revenue that each step gave away, and where.
 
 import unicode
-import ./billing { Bill }
-import ./display { amount, duration }
+import ./billing { Bill, Period }
+import ./display { amount, duration, late_mark }
 import ./fees { Fees, Step }
 import ./phases { PhaseBill }
 
 pub fn render(bill: Bill) -> Text {
+  ending = bill.period.map(period => ", invoice {period.number} through {period.through}") else ""
   [
-    "{display.heading("Internal revenue report", bill)}\n",
+    "{display.heading("Internal revenue report", bill, ending)}\n",
     summary(bill.fees),
     breakdown(bill),
     caps(bill.phases),
     write_downs(bill.phases),
+    bill.period.map(standing) else "",
   ]
     .filter(section => not section.is_empty())
     .join("\n")
 }
 
-fn summary(total: Fees) -> Text {
-  var rows: List<List<Text>> = [["Original fees, at standard rates", amount(total.original)]]
+fn standing(period: Period) -> Text {
+  "Time left waiting  {duration(period.waiting_minutes)}\n\n{summary(period.fees_to_date, " to date")}"
+}
+
+fn summary(total: Fees, span: Str = "") -> Text {
+  var rows: List<List<Text>> = [["Original fees{span}, at standard rates", amount(total.original)]]
   for step in Step.all {
     given = total.reduction(step)
     rows.push([
-      "  {step.title}",
+      "  {step.title}{span}",
       amount(given).trim_prefix("-"),  // `abs` would overflow on the largest gain.
       if given < 0 { "gained" } else if given > 0 { "given away" } else { "" },
     ])
   }
 
-  rows.push(["Billed fees", amount(total.billed)])
+  rows.push(["Billed fees{span}", amount(total.billed)])
   display.columns(rows, [:left, :right])
 }
 
@@ -40,7 +46,8 @@ fn breakdown(bill: Bill) -> Text {
   for phase in bill.phases {
     rows.push(["{phase.id}"])
     for line in phase.lines {
-      label = "  {line.work.date}  {line.work.person}: {line.work.task}"
+      late = late_mark(line.work.date, bill.period?.previous)
+      label = "  {line.work.date}  {line.work.person}: {line.work.task}{late}"
       rows.push(fee_row(label, duration(line.recorded_minutes), line.fees))
     }
 

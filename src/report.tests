@@ -3,7 +3,7 @@ import ./billing
 import ./deals { Cost, Deal, Time }
 import ./rates { Rate }
 import ./reading { figure, hours, rows_of }
-import ./samples { entry, full_bill, plain_agreement }
+import ./samples { entry, full_bill, plain_agreement, second_bill }
 import ./timesheet { Increment }
 
 test "a report shows what each step gave away, and where" {
@@ -158,4 +158,43 @@ test "each figure of a generated bill is printed in its place" (
       + expected_breakdown(bill)
       + expected_caps(bill)
       + expected_write_downs(bill)
+}
+
+test "a ledger's report adds what's waiting, and the fees to date" {
+  expect render(second_bill()).lines() == [
+    "Internal revenue report for Acme, in USD, invoice 2 through 2026-03-04",
+    "",
+    "Original fees, at standard rates  300.00",
+    "  Negotiated rates                 30.00  given away",
+    "  Billing increments                0.00",
+    "  Travel time                       0.00",
+    "  Write-downs                      40.00  given away",
+    "  Phase caps                       30.00  given away",
+    "  Volume discount                  10.00  given away",
+    "Billed fees                       190.00",
+    "",
+    "Given away (a gain is negative)   Recorded  Original  Rates  Increments  Travel  Write-downs   Caps  Volume  Billed",
+    "Atlas / Discovery",
+    "  2026-03-03  Ann: design (late)      0:30    180.00  30.00           -       -        40.00      -       -  110.00",
+    "  2026-03-04  Bo: design              1:00    120.00      -           -       -            -      -       -  120.00",
+    "  Phase total                                 300.00  30.00           -       -        40.00  30.00       -  200.00",
+    "Total                                         300.00  30.00           -       -        40.00  30.00   10.00  190.00",
+    "",
+    "Capped phases             Cap  Billed before  This invoice  Left",
+    "  Atlas / Discovery  1,000.00         800.00        200.00  0.00",
+    "",
+    "Write-downs",
+    "  Ann on 2026-03-03, Atlas / design  40.00  learning curve",
+    "",
+    "Time left waiting  1:15",
+    "",
+    "Original fees to date, at standard rates  660.00",
+    "  Negotiated rates to date                 90.00  given away",
+    "  Billing increments to date                0.00",
+    "  Travel time to date                       0.00",
+    "  Write-downs to date                      40.00  given away",
+    "  Phase caps to date                       30.00  given away",
+    "  Volume discount to date                  10.00  given away",
+    "Billed fees to date                       490.00",
+  ]
 }

@@ -4,6 +4,8 @@ import time
 import ./agreement { Agreement, Person, Phase, Project, Task }
 import ./billing { Bill }
 import ./expenses { Expense }
+import ./issuing
+import ./ledger { Ledger }
 import ./lines { WriteDown }
 import ./money { Amount, Minutes }
 import ./rates { Rate }
@@ -69,4 +71,40 @@ pub fn full_bill(standard_rate: Amount = 360, reason: Str = "learning curve") ->
     [WriteDown { ..write_down("Ann", "design", 40), reason }],
     [Expense { date: march(2), project: "Atlas", description: "Train", amount: 80.25 }],
   )
+}
+
+// The first invoice was through the 3rd. This one has late time and a late expense from that day,
+// and more of each from the next.
+pub fn second_bill(
+  standard_rate: Amount = 360,
+  reason: Str = "learning curve",
+  waiting: Minutes = 75,
+) -> Bill {
+  var terms = Agreement {
+    ..plain_agreement(),
+    volume_discounts: [Tier { above: 400, percent: 10 }],
+  }
+
+  terms.staff["Ann"].standard_rate = standard_rate
+  terms.projects["Atlas"].phases["Discovery"] = Phase { cap: 1000, billed_before: 500 }
+  train = Expense { date: march(3), project: "Atlas", description: "Train", amount: 80 }
+  first = issuing.issue(
+    Ledger(terms),
+    march(3),
+    terms,
+    [entry("Ann", "design", 60, day: 3)],
+    spent: [train],
+  )
+  issuing.issue(
+    first.ledger,
+    march(4),
+    terms,
+    [
+      entry("Ann", "design", 90, day: 3),
+      entry("Bo", "design", 60, day: 4),
+      entry("Bo", "build", waiting, day: 5),
+    ],
+    [WriteDown { work: work("Ann", "design", day: 3), amount: 40, reason }],
+    [Expense { ..train, date: march(4) }, Expense { ..train, amount: 85.50 }],
+  ).bill
 }
