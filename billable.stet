@@ -12,6 +12,7 @@ import ./src/inputs
 import ./src/invoice
 import ./src/issuing
 import ./src/ledger
+import ./src/ledger_file
 import ./src/lines
 import ./src/money
 import ./src/phases
@@ -81,6 +82,9 @@ pub fn read_write_downs(csv: Str) -> List<WriteDown> fails Malformed {
 }
 
 pub fn read_expenses(csv: Str) -> List<Expense> fails Malformed { inputs.read_expenses(csv) }
+
+pub fn read_ledger(saved: [u8]) -> Ledger fails Malformed { ledger_file.read(saved) }
+pub fn write_ledger(book: Ledger) -> Text { ledger_file.write(book) }
 
 // Merges the entries by daily task, and then applies the rates, the billing increment, the travel
 // reduction, the write-downs, the phase caps and the volume discount, in that order.

@@ -1,5 +1,6 @@
 // A fee together with its history: what it began as, and what each step of pricing gave away.
 
+import json { Json }
 import ./money { Amount, Money, TooLarge }
 
 // The steps, in the order that they're taken.
@@ -15,6 +16,8 @@ pub table Step | title: Str           | column: Str {
 pub type Fees { pub readonly original: Amount, pub readonly billed: Amount, by_step: [Money; 6] }
   // Billed fees plus reductions equal the original fees.
   claim @billed + @by_step.sum() == @original
+
+pub Fees is Json
 
 pub fn Fees.new(original: Amount) -> Fees { Fees { original, billed: original, by_step: [0; 6] } }
 

@@ -1,5 +1,6 @@
 // One client's issued invoices. It holds internal figures, so it isn't for the client's eyes.
 
+import json { Json }
 import time
 import ./agreement { Agreement }
 import ./billing { Bill }
@@ -14,6 +15,8 @@ pub type Ledger {
   pub readonly currency: Text,
   pub readonly invoices: List<IssuedInvoice>,
 }
+
+pub Ledger is Json { is_saved = true }
 
 // What one invoice billed. A late line or expense is here with just its increase.
 pub data IssuedInvoice {

@@ -1,11 +1,14 @@
 // Gathers priced lines into the phases of their projects, and holds each phase to its cap.
 
+import json { Json }
 import ./agreement { Agreement, Phase }
 import ./fees { Fees, Step }
 import ./lines { Line }
 import ./money { Amount, Money }
 
 pub data PhaseId { project: Text, name: Text }
+
+pub PhaseId is Json
 
 pub PhaseId is Shown {
   fn text(self) -> Text { "{@project} / {@name}" }

@@ -1,11 +1,13 @@
 // Time entries, and how they are merged and rounded to billing increments.
 
+import json { Json }
 import time
 import ./money { Minutes, TooLarge }
 
 // One person's work on one task on one day, which is the unit that gets rounded and priced.
 pub data DailyTask { date: time.Date, person: Text, project: Text, task: Text }
 
+pub DailyTask is Json
 pub DailyTask is Ordered
 
 pub DailyTask is Shown {
