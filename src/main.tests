@@ -1,13 +1,13 @@
 // These tests run the real main on a simulated machine.
-import server/scenarios { CommandResult, run_command, write_file }
+import server/scenarios { CommandResult, read_file, run_command, write_file }
 
 const terms: [u8] = embed "../example/agreement.json"
-const time: [u8] = embed "../example/time.csv"
+const worked: [u8] = embed "../example/time.csv"
 const waived: [u8] = embed "../example/write-downs.csv"
 const spent: [u8] = embed "../example/expenses.csv"
 
 fn with_example(scene: fn()) {
-  files: [(Str, [u8])] = [("terms", terms), ("time", time), ("waived", waived), ("spent", spent)]
+  files: [(Str, [u8])] = [("terms", terms), ("time", worked), ("waived", waived), ("spent", spent)]
   scenarios.run(main, autostart: false, files: files, scene)
 }
 
@@ -27,7 +27,7 @@ test "each document is printed, with or without the optional files" with scenari
 test "the command prints the library's document, and nothing else" with scenarios {
   bill = billable.price(
     billable.read_agreement(terms.utf8_lossy()),
-    billable.read_entries(time.utf8_lossy()),
+    billable.read_entries(worked.utf8_lossy()),
     billable.read_write_downs(waived.utf8_lossy()),
     billable.read_expenses(spent.utf8_lossy()),
   )
@@ -56,7 +56,7 @@ test "input that can't be priced prints a reason and no invoice" with scenarios 
     expect run_command("invoice typo time")
       == refusal("rate 3 can never apply: check its person, role, task and project")
 
-    write_file("huge", time.utf8_lossy().replace("455", "9223372036854775807"))
+    write_file("huge", worked.utf8_lossy().replace("455", "9223372036854775807"))
     expect run_command("invoice terms huge")
       == refusal("the minutes or amounts are too large to add up")
 
@@ -64,7 +64,7 @@ test "input that can't be priced prints a reason and no invoice" with scenarios 
     expect run_command("invoice terms time --expenses stray")
       == refusal(`the expense of 84.50 on 2026-03-02: the agreement has no project "Cygnus"`)
 
-    write_file("negative", time.utf8_lossy().replace("455", "-1"))
+    write_file("negative", worked.utf8_lossy().replace("455", "-1"))
     expect run_command("invoice terms negative")
       == refusal("negative: minutes: must be at least 0, on line 6")
   })
@@ -92,12 +92,12 @@ test "an agreement that can't be used says why" with scenarios {
 
 test "a record that can't be priced says whose it is, and why" with scenarios {
   with_example(() => {
-    write_file("stranger", time.utf8_lossy().replace("03,Bo", "03,Cy"))
+    write_file("stranger", worked.utf8_lossy().replace("03,Bo", "03,Cy"))
     expect run_command("invoice terms stranger") == refusal(
       "Cy on 2026-03-03, Atlas / modeling: the agreement's staff doesn't include this person"
     )
 
-    write_file("golf", time.utf8_lossy().replace("modeling", "golf"))
+    write_file("golf", worked.utf8_lossy().replace("modeling", "golf"))
     expect run_command("invoice terms golf")
       == refusal("Bo on 2026-03-03, Atlas / golf: the agreement has no such project and task")
 
@@ -134,5 +134,43 @@ test "a repeated option is refused, so that neither file is left off the bill" w
     outcome = run_command("invoice terms time {option} {file} {option} empty")
     expect (outcome.exit_code, outcome.stdout) == (2, "")
     expect outcome.stderr.contains(option)
+  })
+}
+
+const example = "terms time --write-downs waived --expenses spent"
+
+test "a preview of a first invoice has today's rows, and makes no file" with scenarios {
+  with_example(() => {
+    plain = run_command("invoice {example}").stdout
+    expect run_command("invoice {example} --ledger book --first --through 2026-03-31")
+      == CommandResult {
+        stdout: plain.replace(
+          "Invoice for Acme Freight, in USD",
+          "Draft invoice 1 for Acme Freight, in USD, through 2026-03-31",
+        ),
+      }
+
+    expect run_command("report {example} --ledger book --first --through 2026-03-31").stdout
+      .starts_with(
+        "Internal revenue report for Acme Freight, in USD, invoice 1 through 2026-03-31\n"
+      )
+    expect read_file("book") is none
+  })
+}
+
+test "a preview's ledger has to exist just when it isn't the first, and needs a date"
+    with scenarios {
+  document = each("invoice", "report")
+  options = each(
+    "--ledger book --through 2026-04-30",
+    "--ledger terms --first --through 2026-04-30",
+    "--ledger book --first",
+    "--through 2026-04-30",
+    "--first",
+    "--ledger book --first --through 2026-04-31",
+  )
+  with_example(() => {
+    outcome = run_command("{document} {example} {options}")
+    expect (outcome.exit_code, outcome.stdout) == (2, "")
   })
 }
