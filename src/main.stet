@@ -1,16 +1,17 @@
 // The command that drives the library. This is the only module that reads or prints.
 
 import cli
+import file_changes
 import io
 import system
 import time
 import /billable { Agreement, Bill, Entry, Expense, Issued, Ledger, WriteDown }
 
-type Document = invoice | report
+type Document = invoice | report | issue
 
 // Prices time entries under a client's agreement.
 data Options {
-  document: Document,      // invoice (for the client) or report (internal)
+  document: Document,      // invoice (for the client), report (internal) or issue (to a ledger)
   agreement: cli.File,     // JSON
   time: cli.File,          // CSV with date, person, project, task, minutes
   write_downs: cli.File?,  // CSV with date, person, project, task, amount, reason
@@ -20,7 +21,8 @@ data Options {
   first: Bool,             // start the ledger
 }
   where (ledger is none) == (through is none), "--ledger and --through go together",
-    ledger is not none or not first, "--first needs --ledger"
+    ledger is not none or not first, "--first needs --ledger",
+    ledger is not none or document is not :issue, "issue needs --ledger and --through"
 
 Options is cli.Cli {
   document as "DOCUMENT", agreement as "AGREEMENT", time as "TIME"
@@ -30,7 +32,7 @@ data Failure { exit_code: u8, message: Text }
 
 const refused = 1
 const unreadable = 2
-const output_lost = 3
+const unwritten = 3
 
 fn file_failure(exit_code: u8, file: cli.File, e: io.Error) -> Failure {
   Failure { exit_code, message: "{file}: {e.reason}" }
@@ -91,19 +93,78 @@ fn next_invoice(options: Options, file: cli.File, through: time.Date) -> Issued 
 
 fn print(document: Str) fails Failure {
   io.write_stdout(document) catch e {
-    fail Failure { exit_code: output_lost, message: "output was lost: {e}" }
+    fail Failure { exit_code: unwritten, message: "output was lost: {e}" }
   }
 }
 
+// The invoice is recorded last, so that the ledger never has one that wasn't printed.
+fn issue(options: Options, file: cli.File, through: time.Date) fails Failure {
+  _turn = wait_for_turn(file, options.first)
+  next = next_invoice(options, file, through)
+  saved = billable.write_ledger(next.ledger)
+  rehearse_save(file.path(), saved) catch e { fail file_failure(unwritten, file, e) }
+  print(billable.client_invoice(next.bill))
+  record(file.path(), saved, options.first) catch e {
+    fail Failure {
+      exit_code: unwritten,
+      message: "{file}: {e.reason}. Don't send this invoice, as it may not have been recorded",
+    }
+  }
+}
+
+// Locks the ledger until the result is dropped, or two runs could bill the same records. A first
+// invoice has no file to lock.
+fn wait_for_turn(file: cli.File, is_first: Bool) -> io.File? fails Failure {
+  if is_first { return none }
+
+  lock_latest(file.path()) catch e {
+    is_absent = e.reason is :missing | :is_folder | :not_folder
+    fail file_failure(if is_absent { unreadable } else { unwritten }, file, e)
+  }
+}
+
+// A save puts a new file at the path, so the one that was waited for may no longer be the ledger.
+fn lock_latest(path: Path) -> io.File fails io.Error {
+  loop {
+    held = io.open_to_write(path, create: false)
+    held.lock()
+    if io.stat(path) is some(latest) and latest.is_same_file(held.stat()) { return held }
+  }
+}
+
+data Rehearsed {}
+
+// Writes the new ledger beside the old one and abandons it, so that a full disk or a wrong folder
+// is found before an invoice is printed.
+fn rehearse_save(path: Path, saved: Str) fails io.Error {
+  file_changes.save_by_writer(path, out => {
+    out.add(saved)
+    out.flush()
+    fail Rehearsed {}
+  }) catch Rehearsed {} {}
+}
+
+fn record(path: Path, saved: Str, is_first: Bool) fails io.Error {
+  if is_first { io.save_new(path, saved) } else { io.save(path, saved) }
+}
+
 fn run(options: Options) fails Failure {
-  print(match (options.document, options.ledger, options.through) {
-    (:invoice, some(file), some(through)) =>
-      billable.draft_invoice(next_invoice(options, file, through).bill)
-    (:report, some(file), some(through)) =>
-      billable.internal_report(next_invoice(options, file, through).bill)
-    (:invoice, _, _) => billable.client_invoice(price(options))
-    (:report, _, _) => billable.internal_report(price(options))
-  })
+  (some(file), some(through)) = (options.ledger, options.through) else {
+    bill = price(options)
+    return print(
+      if options.document is :report {
+        billable.internal_report(bill)
+      } else {
+        billable.client_invoice(bill)
+      }
+    )
+  }
+
+  match options.document {
+    :invoice => print(billable.draft_invoice(next_invoice(options, file, through).bill))
+    :report => print(billable.internal_report(next_invoice(options, file, through).bill))
+    :issue => issue(options, file, through)
+  }
 }
 
 fn main() -> u8 {

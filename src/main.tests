@@ -1,5 +1,8 @@
 // These tests run the real main on a simulated machine.
-import server/scenarios { CommandResult, read_file, run_command, write_file }
+import server/scenarios {
+  CommandResult, check_all_or_nothing, check_concurrent, main_host, read_file, run_command,
+  start_command, write_file,
+}
 
 const terms: [u8] = embed "../example/agreement.json"
 const worked: [u8] = embed "../example/time.csv"
@@ -158,9 +161,8 @@ test "a preview of a first invoice has today's rows, and makes no file" with sce
   })
 }
 
-test "a preview's ledger has to exist just when it isn't the first, and needs a date"
-    with scenarios {
-  document = each("invoice", "report")
+test "a ledger has to exist just when it isn't the first, and needs a date" with scenarios {
+  document = each("invoice", "report", "issue")
   options = each(
     "--ledger book --through 2026-04-30",
     "--ledger terms --first --through 2026-04-30",
@@ -171,6 +173,84 @@ test "a preview's ledger has to exist just when it isn't the first, and needs a 
   )
   with_example(() => {
     outcome = run_command("{document} {example} {options}")
-    expect (outcome.exit_code, outcome.stdout) == (2, "")
+    expect (outcome.exit_code, outcome.stdout, read_file("book")) == (2, "", none)
   })
+}
+
+const first_issue = "issue {example} --ledger book --first --through 2026-03-31"
+const april = "--ledger book --through 2026-04-30"
+
+const april_rows = """
+  2026-04-01,Ann,Atlas,interviews,60
+  2026-04-02,Bo,Atlas,modeling,120
+  2026-05-04,Bo,Atlas,modeling,60
+  """
+
+// The example has been issued through March to "book", and "more" is its time with April's added.
+fn with_march(scene: fn()) {
+  with_example(() => {
+    expect run_command(first_issue).exit_code == 0
+    write_file("more", "{worked.utf8_lossy()}{april_rows}")
+    scene()
+  })
+}
+
+test "the first invoice is its preview, and can't be issued twice" with scenarios {
+  with_example(() => {
+    draft = run_command(first_issue.replace("issue", "invoice")).stdout
+    expect draft.ends_with(" 2,731.69\n")
+    expect run_command(first_issue)
+      == CommandResult { stdout: draft.replace("Draft invoice 1", "Invoice 1") }
+
+    march = read_file("book")
+    expect run_command(first_issue) == CommandResult {
+      exit_code: 2,
+      stderr: "billable: book: already exists, so --first can't start it\n",
+    }
+
+    expect run_command(first_issue.replace("--first", ""))
+      == refusal("there's nothing new to bill through 2026-03-31")
+    expect run_command("issue terms more").exit_code == 2
+    expect read_file("book") == march
+  })
+}
+
+test "an invoice that can't be printed isn't recorded" with scenarios {
+  with_march(() => {
+    march = read_file("book")
+    process = start_command("issue terms more {april}")
+    process.close_output()
+    expect process.wait_for_exit(1m) == 3
+    expect read_file("book") == march
+    expect run_command("issue terms more {april}").stdout.starts_with("Invoice 2 ")
+  })
+}
+
+test "a ledger that can't be written exits with 3, before anything is printed" with scenarios {
+  with_march(() => {
+    expect run_command(first_issue.replace("book", "nowhere/book"))
+      == CommandResult { exit_code: 3, stderr: "billable: nowhere/book: no such file or folder\n" }
+
+    march = read_file("book")
+    main_host().edit_disk(disk => disk.free_bytes = 0)
+    outcome = run_command("issue terms more {april}")
+    expect (outcome.exit_code, outcome.stdout, read_file("book")) == (3, "", march)
+  })
+}
+
+test "whatever fails, the ledger is the old one or the new one" with scenarios {
+  with_march(() => check_all_or_nothing("issue terms more {april}"))
+}
+
+test "whatever fails, a first ledger is whole or isn't there" with scenarios {
+  with_example(() => check_all_or_nothing(first_issue))
+}
+
+test "two commands at once act as if one ran after the other" with scenarios {
+  other = each(
+    "issue terms more {april}",
+    "issue terms more --ledger book --through 2026-05-31",
+    "invoice terms more {april}",
+  )
+  with_march(() => check_concurrent("issue terms more {april}", other))
 }
