@@ -1,7 +1,9 @@
 // These tests run the real main on a simulated machine.
+import tasks
+import ./reading { rows_of }
 import server/scenarios {
-  CommandResult, check_all_or_nothing, check_concurrent, main_host, read_file, run_command,
-  start_command, write_file,
+  CommandResult, check_all_or_nothing, check_concurrent, main_host, read_file, read_file_bytes,
+  run_command, start_command, write_file,
 }
 
 const terms: [u8] = embed "../example/agreement.json"
@@ -253,4 +255,212 @@ test "two commands at once act as if one ran after the other" with scenarios {
     "invoice terms more {april}",
   )
   with_march(() => check_concurrent("issue terms more {april}", other))
+}
+
+test "of two first invoices at once, just one is recorded, and only it succeeds" with scenarios {
+  with_example(() => {
+    dates = ["2026-03-02", "2026-03-31"]
+    outcomes = tasks.map(dates, date => run_command(first_issue.replace("2026-03-31", date)))
+    expect outcomes.count(outcome => outcome.exit_code == 0) == 1
+    for at, outcome in outcomes {
+      expect (read_file("book") else "").contains(`"through":"` + dates[at])
+        == (outcome.exit_code == 0)
+    }
+  })
+}
+
+// A document's rows, each with one space between its cells.
+fn printed(command: Str) -> List<Text> {
+  outcome = run_command(command)
+  expect (outcome.exit_code, outcome.stderr) == (0, "")
+  rows_of(outcome.stdout).map(row => row.join(" "))
+}
+
+// Each command that takes a ledger refuses these inputs, and leaves the ledger alone.
+fn expect_refusal(inputs: Str, message: Str) {
+  before = read_file_bytes("book")
+  for document in ["invoice", "report", "issue"] {
+    expect run_command("{document} {inputs}") == refusal(message)
+  }
+
+  expect read_file_bytes("book") == before
+}
+
+fn change(path: Str, from: Str, to: Str) {
+  text = read_file(path) else panic("no such file")
+  expect text.contains(from)
+  write_file(path, text.replace(from, to))
+}
+
+test "the next month is the same whether or not March's records are given again" with scenarios {
+  inputs =
+    "terms {each("more", "only")} {each("", "--write-downs waived --expenses spent")} {april}"
+  with_march(() => {
+    write_file("only", "date,person,project,task,minutes\n{april_rows}")
+    report = printed("report {inputs}")
+    expect report.has("Time left waiting 1:00")
+    expect report.has("Original fees to date, at standard rates 4,447.50")
+    expect report.has("Billed fees to date 2,979.69")
+    expect printed("issue {inputs}") == [
+      "Invoice 2 for Acme Freight, in USD, through 2026-04-30",
+      "Time Rate Amount",
+      "Atlas / Discovery",
+      "2026-04-01 Ann (partner): interviews 1:00 400.00 400.00",
+      "Over the cap of 5,000.00, with 5,000.00 billed before -400.00",
+      "Phase total 0.00",
+      "Atlas / Delivery",
+      "2026-04-02 Bo (analyst): modeling 2:00 175.00 350.00",
+      "Phase total 350.00",
+      "Volume discount -17.50",
+      "Total fees 332.50",
+      "Amount due 332.50",
+    ]
+  })
+}
+
+test "late time is billed at its first rate, even if that charges nothing" with scenarios {
+  with_march(() => {
+    change("terms", "175", "200")
+    change("time", "455", "480")
+    expect printed("invoice {example} {april}")[2..] == [
+      "Atlas / Delivery",
+      "2026-03-03 Bo (analyst): modeling (late) 0:15 175.00 43.75",
+      "Phase total 43.75",
+      "Volume discount -2.19",
+      "Total fees 41.56",
+      "Amount due 41.56",
+    ]
+    expect printed("report {example} {april}")
+      .has("2026-03-03 Bo: modeling (late) 0:25 75.00 2.08 29.17 - - - - 43.75")
+
+    change("time", "480", "450")
+    expect_refusal(
+      "{example} {april}",
+      "Bo on 2026-03-03, Atlas / modeling: the minutes come to 450, which is less than the 455 already issued",
+    )
+
+    change("time", "450", "465")
+    expect printed("report {example} {april}")
+      .has("2026-03-03 Bo: modeling (late) 0:10 30.00 0.83 29.17 - - - - 0.00")
+    expect printed("issue {example} {april}")[3..] == [
+      "2026-03-03 Bo (analyst): modeling (late) 0:00 175.00 0.00",
+      "Phase total 0.00",
+      "Total fees 0.00",
+      "Amount due 0.00",
+    ]
+  })
+}
+
+test "an added write-down comes off the late line" with scenarios {
+  with_march(() => {
+    change("time", "455", "480")
+    write_file("waived", "{waived.utf8_lossy()}2026-03-03,Bo,Atlas,modeling,25,overran\n")
+    expect printed("report {example} {april}").filter(row => row.starts_with("Bo on"))
+      == ["Bo on 2026-03-03, Atlas / modeling 25.00 overran"]
+    expect printed("issue {example} {april}")[3..] == [
+      "2026-03-03 Bo (analyst): modeling (late) 0:15 175.00 43.75",
+      "Courtesy reduction -25.00",
+      "Phase total 18.75",
+      "Volume discount -0.94",
+      "Total fees 17.81",
+      "Amount due 17.81",
+    ]
+  })
+}
+
+test "write-downs that would need a credit are refused" with scenarios {
+  (minutes, total, why) = each(
+    ("480", "220", "the added write-downs of 45.00 are more than the added fee of 43.75"),
+    ("480", "100", "the write-downs come to 100.00, which is less than the 175.00 already issued"),
+    ("455", "200", "the added write-downs of 25.00 are more than the added fee of 0.00"),
+  )
+  with_march(() => {
+    change("time", "455", minutes)
+    change("waived", "175", total)
+    expect_refusal("{example} {april}", "Bo on 2026-03-03, Atlas / modeling: {why}")
+  })
+}
+
+test "an expense can grow, and can't shrink" with scenarios {
+  with_march(() => {
+    change("spent", "84.50", "80.00")
+    expect_refusal(
+      "{example} {april}",
+      `"Train to the depot" on 2026-03-02, Atlas: the expenses come to 80.00, which is less than the 84.50 already issued`,
+    )
+
+    change("spent", "80.00", "90.00")
+    expect printed("issue {example} {april}")[2..] == [
+      "Total fees 0.00",
+      "Expenses",
+      "2026-03-02 Atlas: Train to the depot (late) 5.50",
+      "Total expenses 5.50",
+      "Amount due 5.50",
+    ]
+  })
+}
+
+test "a month in two parts comes to the same" with scenarios {
+  with_example(() => {
+    start = "{example} --ledger book --first --through 2026-03-02"
+    expect printed("report {start}").has("Time left waiting 7:35")
+    one = printed("issue {start}")
+    expect one.has("Atlas / Discovery") and not one.has("Atlas / Delivery")
+    expect one.last_items(6) == [
+      "Phase total 1,500.00",
+      "Total fees 1,500.00",
+      "Expenses",
+      "2026-03-02 Atlas: Train to the depot 84.50",
+      "Total expenses 84.50",
+      "Amount due 1,584.50",
+    ]
+    expect printed("issue {example} --ledger book --through 2026-03-31")[2..] == [
+      "Atlas / Delivery",
+      "2026-03-03 Bo (analyst): modeling 7:45 175.00 1,356.25",
+      "Courtesy reduction -175.00",
+      "Phase total 1,181.25",
+      "Volume discount -34.06",
+      "Total fees 1,147.19",
+      "Amount due 1,147.19",
+    ]
+  })
+}
+
+test "an invoice that doesn't follow on from its ledger is refused" with scenarios {
+  with_march(() => {
+    expect_refusal(
+      "terms more --ledger book --through 2026-03-30",
+      "2026-03-30 is before the previous invoice's date, 2026-03-31",
+    )
+
+    for (from, to, why) in [
+      ("USD", "EUR", "the ledger is in USD, and not in EUR"),
+      ("Acme", "Apex", "the ledger is for Acme Freight, and not for Apex Freight"),
+      (
+        "Discovery",
+        "Research",
+        "the ledger has billed the phase Atlas / Discovery, which the agreement doesn't have",
+      ),
+    ] {
+      write_file("changed", terms.utf8_lossy().replace(from, to))
+      expect_refusal("changed more {april}", why)
+    }
+  })
+}
+
+test "a ledger that's empty, cut short or not text is refused" with scenarios {
+  with_march(() => {
+    march = read_file_bytes("book") else panic("it was issued")
+    half = copy march[..march.size / 2]
+    for damaged in [[], half, half + [0xc3]] {
+      write_file("book", damaged)
+      for document in ["invoice", "report", "issue"] {
+        outcome = run_command("{document} terms more {april}")
+        expect (outcome.exit_code, outcome.stdout, read_file_bytes("book")) == (1, "", damaged)
+        expect outcome.stderr.starts_with(
+          "billable: book: the ledger is empty, cut short or malformed"
+        )
+      }
+    }
+  })
 }
