@@ -44,9 +44,9 @@ fn nearest(numerator: Int, denominator: Int) -> Int {
 }
 
 // The fees at the start, and after each of the six steps.
-type Trail = List<Int>
+pub type Trail = List<Int>
 
-data ModelLine {
+pub data ModelLine {
   work: DailyTask,
   role: Text,
   recorded_minutes: Int,
@@ -57,12 +57,12 @@ data ModelLine {
   trail: Trail,
 }
 
-data ModelPhase { project: Text, name: Text, lines: List<ModelLine>, trail: Trail }
-data ModelBill { phases: List<ModelPhase>, trail: Trail, expenses: List<Expense>, due: Int }
+pub data ModelPhase { project: Text, name: Text, lines: List<ModelLine>, trail: Trail }
+pub data ModelBill { phases: List<ModelPhase>, trail: Trail, expenses: List<Expense>, due: Int }
 
-fn added(trails: [Trail]) -> Trail { List.filled_by(7, at => trails.sum(trail => trail[at])) }
+pub fn added(trails: [Trail]) -> Trail { List.filled_by(7, at => trails.sum(trail => trail[at])) }
 
-fn model_line(deal: Deal, slot: Slot, times: [Time], write_downs: [WriteDown]) -> ModelLine {
+pub fn model_line(deal: Deal, slot: Slot, times: [Time], write_downs: [WriteDown]) -> ModelLine {
   recorded = times.sum(time => if time.slot == slot { Int(time.minutes) } else { 0 })
   billed_minutes = model_minutes(deal, recorded)
   hourly = model_rate(deal, slot) else panic("ties are looked for first")
@@ -85,43 +85,60 @@ fn model_line(deal: Deal, slot: Slot, times: [Time], write_downs: [WriteDown]) -
   }
 }
 
-fn model_phase(deal: Deal, stage: Stage, lines: [ModelLine]) -> ModelPhase {
+fn model_phase(deal: Deal, stage: Stage, lines: [ModelLine], in_ledger: Int) -> ModelPhase {
   var trail = added(lines.map(line => line.trail))
   limit = deal.limits[Int(stage)]
   if limit.cap_cents is some(cap) {
-    trail[5] -= (trail[4] + limit.before_cents - cap).clamp(0, trail[4])
+    trail[5] -= (trail[4] + limit.before_cents + in_ledger - cap).clamp(0, trail[4])
     trail[6] = trail[5]
   }
 
   ModelPhase { project: stage.project, name: stage.phase, lines, trail }
 }
 
-fn model_bill(deal: Deal, times: [Time], write_downs: [WriteDown], costs: [Cost]) -> ModelBill {
-  slots = Set.of(times.map(time => time.slot))
+fn model_discount(deal: Deal, fees: Int) -> Int {
+  (low, high) = deal.thresholds()
+  low_band = (fees - low).clamp(0, high - low)
+  high_band = max(fees - high, 0)
+  nearest(low_band * deal.low_tier.1.units + high_band * deal.high_tier.1.units, 100_00)
+}
+
+pub fn slots_of(times: [Time]) -> List<Slot> {
+  Set.of(times.map(time => time.slot))
     .keys()
     .sorted_by(slot => (slot.is_next_day, slot.who.person, slot.what.stage.project, slot.what.task))
+}
 
+// `in_ledger` is what earlier invoices billed for each Stage, after its cap.
+pub fn model_totals(
+  deal: Deal,
+  lines: [(Stage, ModelLine)],
+  spent: [Expense],
+  in_ledger: [Int; 3],
+) -> ModelBill {
   // Atlas comes first, and its phases are in the order that their work began.
-  begun = Set.of(slots.map(slot => slot.what.stage)).keys()
+  begun = Set.of(lines.map(line => line.0)).keys()
   stages = begun.filter(stage => stage is not :abroad) + begun.filter(stage => stage is :abroad)
   phases = stages.map(stage => {
-    own = slots.filter(slot => slot.what.stage == stage)
-    model_phase(deal, stage, own.map(slot => model_line(deal, slot, times, write_downs)))
+    own = lines.filter(line => line.0 == stage).map(line => line.1)
+    model_phase(deal, stage, own, in_ledger[Int(stage)])
   })
 
   var trail = added(phases.map(phase => phase.trail))
-  (low, high) = deal.thresholds()
-  low_band = (trail[5] - low).clamp(0, high - low)
-  high_band = max(trail[5] - high, 0)
-  trail[6] -= nearest(low_band * deal.low_tier.1.units + high_band * deal.high_tier.1.units, 100_00)
+  trail[6] -= model_discount(deal, in_ledger.sum() + trail[5])
+    - model_discount(deal, in_ledger.sum())
 
-  by_day =
-    costs.filter(cost => not cost.slot.is_next_day) + costs.filter(cost => cost.slot.is_next_day)
-  due = trail[6] + costs.sum(cost => Int(cost.cents))
-  ModelBill { phases, trail, expenses: by_day.map(cost => cost.expense()), due }
+  expenses =
+    spent.filter(expense => expense.date.day == 2) + spent.filter(expense => expense.date.day == 3)
+  ModelBill { phases, trail, expenses, due: trail[6] + spent.sum(expense => expense.amount.units) }
 }
 
-fn trail_of(fees: Fees) -> Trail {
+fn model_bill(deal: Deal, times: [Time], write_downs: [WriteDown], costs: [Cost]) -> ModelBill {
+  lines = slots_of(times).map(slot => (slot.what.stage, model_line(deal, slot, times, write_downs)))
+  model_totals(deal, lines, costs.map(cost => cost.expense()), [0; 3])
+}
+
+pub fn trail_of(fees: Fees) -> Trail {
   var trail: Trail = [fees.original.units]
   for at, step in Step.all { trail.push(trail[at] - fees.reduction(step).units) }
   expect trail.last() == fees.billed.units
@@ -129,7 +146,7 @@ fn trail_of(fees: Fees) -> Trail {
 }
 
 // Writes the library's answer in the model's terms.
-fn as_model(bill: Bill) -> ModelBill {
+pub fn as_model(bill: Bill) -> ModelBill {
   phases = bill.phases.map(phase => ModelPhase {
     project: phase.id.project,
     name: phase.id.name,
