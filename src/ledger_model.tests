@@ -1,7 +1,7 @@
 // Issues generated months, and compares each with a slow model of the ledger's rules.
 
 import ./billing { Bill }
-import ./deals { Cost, Deal, Slot, Stage, Time }
+import ./deals { Cost, Deal, Few, Slot, Stage, Time }
 import ./expenses { Expense }
 import ./increases { NeedsCredit }
 import ./issuing { Unissued }
@@ -15,8 +15,16 @@ import ./money { Money }
 import ./samples { march }
 import ./timesheet
 
-// An export that doesn't overlap has only this month's rows, so its totals may be too low.
-data Month { times: List<Time>, costs: List<Cost>, overlaps: Bool, is_through_next_day: Bool }
+// An export that doesn't overlap has only this month's rows, so its totals may be too low. One that
+// does also repeats some of the first rows, so that the same tasks grow again and again.
+data Month {
+  times: List<Time>,
+  costs: List<Cost>,
+  overlaps: Bool,
+  repeats: Few,
+  is_through_next_day: Bool,
+}
+
 type Months = List<Month> where it.size <= 8
 
 data Export { times: List<Time>, costs: List<Cost>, is_through_next_day: Bool }
@@ -156,10 +164,16 @@ fn check_months(deals: [Deal], months: [Month]) -> (List<Bill>, Books) {
   var last = Export { times: [], costs: [], is_through_next_day: false }
   for at, month in months {
     deal = deals[at % deals.size]
-    export = Export {
-      times: if month.overlaps { last.times + month.times } else { month.times },
-      costs: if month.overlaps { last.costs + month.costs } else { month.costs },
+    var export = Export {
+      times: month.times,
+      costs: month.costs,
       is_through_next_day: month.is_through_next_day,
+    }
+
+    if month.overlaps or month.repeats > 0 {
+      export.times = last.times + last.times.first_items(month.repeats) + month.times
+      export.costs = last.costs + last.costs.first_items(month.repeats) + month.costs
+      if last.is_through_next_day { export.is_through_next_day = true }
     }
 
     (expected, next_books) = (copy books).issue(deal, export) catch refusal {
