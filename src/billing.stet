@@ -89,7 +89,7 @@ fn bill_work(terms: Agreement, days: [Entry], write_downs: [WriteDown]) -> List<
   phases.gather(terms, price_lines(terms, days, write_downs))
 }
 
-pub fn price_lines(terms: Agreement, days: [Entry], write_downs: [WriteDown]) -> List<Line> {
+fn price_lines(terms: Agreement, days: [Entry], write_downs: [WriteDown]) -> List<Line> {
   claim if succeeds {
     every write_down in write_downs { timesheet.has_work(days, write_down.work) }
   }

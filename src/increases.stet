@@ -2,10 +2,10 @@
 // of whatever they name, and what they leave out stays as it was.
 
 import ./agreement { Agreement }
-import ./billing
 import ./expenses { Expense, ExpenseId }
 import ./lines { Line, LineTerms, Unpriced, WriteDown }
 import ./money { Amount, Minutes, TooLarge }
+import ./rates { RateCard }
 import ./timesheet { DailyTask, Entry }
 
 // What one invoice billed of a daily task. The minutes are those that were recorded.
@@ -55,19 +55,34 @@ pub fn new_lines(
   write_downs: [WriteDown],
 ) -> List<Line> {
   history = issued.group_by(line => line.work)
-  var priced = billing.price_lines(
-    terms,
-    days.filter(day => not history.has(day.work)),
-    write_downs.filter(write_down => not history.has(write_down.work)),
-  )
-
-  minutes = Map.of(days, day => (day.work, day.minutes))
   by_work = write_downs.group_by(write_down => write_down.work)
-  priced.append(
-    history.filter_map((work, own) => late_line(own, minutes.get(work), by_work.get(work) else []))
+
+  // Write-downs that come without their time can't make a line, but they can be refused.
+  worked = Set.of(days.map(day => day.work))
+  for work, given in by_work {
+    if worked.has(work) { continue }
+    own = history.get(work) else fail Unpriced { work, reason: :written_down_without_time }
+    _ = late_line(own, none, given)
+  }
+
+  card = RateCard(terms.rates)
+  days.filter_map(
+    day => next_line(terms, card, history.get(day.work) else [], day, by_work.get(day.work) else [])
   )
-  priced.sort_with((a, b) => a.work < b.work)
-  priced
+}
+
+fn next_line(
+  terms: Agreement,
+  card: RateCard,
+  issued: [IssuedLine],
+  day: Entry,
+  write_downs: [WriteDown],
+) -> Line? {
+  if issued.is_empty() {
+    lines.price(terms, card, day, write_downs)
+  } else {
+    late_line(issued, day.minutes, write_downs)
+  }
 }
 
 // `issued` are the lines that one daily task has had, and the rest is what's given for it now.

@@ -103,3 +103,10 @@ test "an expense that grew gets one row, however either total is split" {
   expect new_expenses(issued, []).is_empty()
   expect new_expenses(issued, [fare(40)]) fails NeedsCredit.lower_expense(_, 40, 84.50)
 }
+
+test "a write-down for a task that has never had any time is refused" {
+  expect new_lines(trip(), first_terms(), [], [write_down("Ann", "design", 0)]) fails Unpriced {
+    reason: :written_down_without_time,
+    ..,
+  }
+}

@@ -104,14 +104,11 @@ fn Books.expense_rows(self, given: [Expense]) -> List<Expense> fails Refusal {
 fn Books.issue(take self, deal: Deal, export: Export) -> (ModelBill, Books) fails Refusal {
   if @is_through_next_day and not export.is_through_next_day { fail :too_early }
 
-  // A new task's refusal is found before an old one's.
-  slots = slots_of(export.times).filter(slot => export.covers(slot))
-  var made = Map<Slot, ModelLine>()
-  for slot in slots.sorted_by(slot => @tasks.has(slot)) {
-    if @line_for(deal, slot, export) is some(line) { made[slot] = line }
+  var lines = List<(Stage, ModelLine)>()
+  for slot in slots_of(export.times).filter(slot => export.covers(slot)) {
+    if @line_for(deal, slot, export) is some(line) { lines.push((slot.what.stage, line)) }
   }
 
-  lines = slots.filter(slot => made.has(slot)).map(slot => (slot.what.stage, made[slot]))
   rows =
     @expense_rows(export.costs.filter(cost => export.covers(cost.slot)).map(cost => cost.expense()))
   if lines.is_empty() and rows.is_empty() { fail :nothing_new }
