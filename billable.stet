@@ -124,6 +124,29 @@ pub fn issue(
   write_downs: [WriteDown] = [],
   spent: [Expense] = [],
 ) -> Issued fails Mistake | Unissued | NeedsCredit | Unpriced | UnknownProject | TooLarge {
+  claim if succeeds {
+    issuing.holds_each_once(result.ledger, old book, through, entries, spent)
+  }
+
+  claim if succeeds {
+    issuing.follows_on(old book, through, terms)
+      and result.ledger.extends(old book, result.bill, through)
+      and result.stands_after(old book, through, entries)
+  }
+
+  claim if succeeds {
+    issuing.bills_increases(
+      result.bill,
+      old book,
+      terms,
+      entries.filter(entry => entry.work.date <= through),
+      write_downs.filter(write_down => write_down.work.date <= through),
+      spent.filter(expense => expense.date <= through),
+    )
+  }
+
+  claim never panics
+
   issuing.issue(book, through, terms, entries, write_downs, spent)
 }
 

@@ -136,6 +136,9 @@ pub fn total_up(
   }
 
   claim if succeeds { result.is_for(terms) and result.lists(spent) }
+  claim if succeeds and (every phase in old by_phase { phase.is_consistent() }) {
+    result.is_consistent()
+  }
 
   capped = fees.total(by_phase.map(phase => phase.fees))
   discount =
@@ -157,7 +160,7 @@ pub fn total_up(
 // Each phase appears once and keeps to its cap, and holds only its own lines, priced as agreed.
 pub spec fn are_as_agreed(bills: [PhaseBill], terms: Agreement) -> Bool {
   phases.has_each_phase_once(bills) and every phase in bills {
-    phase.follows(terms, [])
+    phase.follows(terms, 0)
       and every line in phase.lines { line.follows(terms) and phases.phase_of(line) == phase.id }
   }
 }

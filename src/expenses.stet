@@ -16,6 +16,8 @@ pub ExpenseId is Shown {
 }
 
 pub fn Expense.id(self) -> ExpenseId {
+  claim every id: ExpenseId { @has_id(id) == (result == id) }
+
   ExpenseId { date: @date, project: @project, description: @description }
 }
 
@@ -41,4 +43,16 @@ pub fn total(terms: Agreement, spent: [Expense]) -> Amount {
 
 pub spec fn has_stray(terms: Agreement, spent: [Expense]) -> Bool {
   any expense in spent { not terms.projects.has(expense.project) }
+}
+
+pub spec fn Expense.has_id(self, id: ExpenseId) -> Bool {
+  @date == id.date and @project == id.project and @description == id.description
+}
+
+pub spec fn has_any(spent: [Expense], id: ExpenseId) -> Bool {
+  spent.any(expense => expense.has_id(id))
+}
+
+pub spec fn cents_on(spent: [Expense], id: ExpenseId) -> Int {
+  spent.sum(expense => if expense.has_id(id) { expense.amount.units } else { 0 })
 }

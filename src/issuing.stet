@@ -1,16 +1,18 @@
 // Works out a ledger's next invoice.
 
+part proofs/issuing
+
 import time
 import ./agreement { Agreement }
 import ./billing { Bill, Period }
-import ./expenses { Expense }
-import ./fees
+import ./expenses { Expense, ExpenseId }
+import ./fees { Step }
 import ./increases { IssuedLine }
 import ./ledger { Ledger }
 import ./lines { WriteDown }
 import ./money
-import ./phases { PhaseId }
-import ./timesheet { Entry }
+import ./phases { PhaseBill, PhaseId, PhaseTotal }
+import ./timesheet { DailyTask, Entry }
 
 // An invoice's bill, and the ledger with that invoice added.
 pub data Issued { bill: Bill, ledger: Ledger }
@@ -43,12 +45,32 @@ pub fn issue(
   write_downs: [WriteDown] = [],
   spent: [Expense] = [],
 ) -> Issued {
+  claim if succeeds { follows_on(old book, through, terms) }
+  claim if succeeds { result.ledger.extends(old book, result.bill, through) }
+  claim if succeeds {
+    bills_increases(
+      result.bill,
+      old book,
+      terms,
+      entries.filter(entry => entry.work.date <= through),
+      write_downs.filter(write_down => write_down.work.date <= through),
+      spent.filter(expense => expense.date <= through),
+    )
+  }
+
+  claim if succeeds { result.stands_after(old book, through, entries) }
+  claim if succeeds {
+    holds_each_once(result.ledger, old book, through, entries, spent)
+  }
+
+  claim never panics
+
   terms.check()
   check_follows_on(book, through, terms)
   var bill = bill_increases(
     book,
     terms,
-    timesheet.merge(entries.filter(entry => entry.work.date <= through)),
+    entries.filter(entry => entry.work.date <= through),
     write_downs.filter(write_down => write_down.work.date <= through),
     spent.filter(expense => expense.date <= through),
   )
@@ -56,7 +78,10 @@ pub fn issue(
   if bill.phases.is_empty() and bill.expenses.is_empty() { fail Unissued.nothing_new(through) }
 
   previous = book.invoices.last()?.through
+  spec before = book
   book.record(bill, through)
+  proof each_is_held_once(book, before, bill, through, entries, spent)
+
   waiting = entries.filter(entry => entry.work.date > through)
   bill.period = Period {
     number: book.invoices.size,
@@ -70,6 +95,8 @@ pub fn issue(
 }
 
 fn check_follows_on(book: Ledger, through: time.Date, terms: Agreement) fails Unissued {
+  claim succeeds == follows_on(book, through, terms)
+
   if book.client != terms.client { fail :other_client(book.client, terms.client) }
   if book.currency != terms.currency { fail :other_currency(book.currency, terms.currency) }
   if book.invoices.last() is some(previous) and through < previous.through {
@@ -90,12 +117,126 @@ fn check_follows_on(book: Ledger, through: time.Date, terms: Agreement) fails Un
 fn bill_increases(
   book: Ledger,
   terms: Agreement,
-  days: [Entry],
+  entries: [Entry],
   write_downs: [WriteDown],
   spent: [Expense],
 ) -> Bill {
+  proved require terms.has_each_tasks_phase(), has_each_phase(terms, book.all_lines())
+  claim if succeeds {
+    bills_increases(result, book, terms, entries, write_downs, spent)
+  }
+
   earlier = book.phases()
   by_phase =
-    phases.gather(terms, increases.new_lines(book.lines(), terms, days, write_downs), earlier)
+    phases.gather(terms, increases.new_lines(book.lines(), terms, entries, write_downs), earlier)
   billing.total_up(terms, by_phase, increases.new_expenses(book.expenses(), spent), earlier)
+}
+
+pub spec fn follows_on(book: Ledger, through: time.Date, terms: Agreement) -> Bool {
+  book.client == terms.client
+    and book.currency == terms.currency
+    and (if book.invoices.last() is some(previous) { previous.through <= through })
+    and has_each_phase(terms, book.all_lines())
+}
+
+// Nothing is billed twice or missed: the ledger now has the total that's given for each daily task
+// and each expense through the date, and what it had before for every other.
+pub spec fn holds_each_once(
+  now: Ledger,
+  before: Ledger,
+  through: time.Date,
+  entries: [Entry],
+  spent: [Expense],
+) -> Bool {
+  (every work: DailyTask {
+    increases.minutes_on(now.all_lines(), work)
+      == if work.date <= through and timesheet.has_work(entries, work) {
+        timesheet.minutes_on(entries, work)
+      } else {
+        increases.minutes_on(before.all_lines(), work)
+      }
+  })
+    and every id: ExpenseId {
+      expenses.cents_on(now.all_expenses(), id)
+        == if id.date <= through and expenses.has_any(spent, id) {
+          expenses.cents_on(spent, id)
+        } else {
+          expenses.cents_on(before.all_expenses(), id)
+        }
+    }
+}
+
+// The bill has something on it, has the next number, and says what's waiting and what the ledger
+// now comes to.
+pub spec fn Issued.stands_after(
+  self,
+  before: Ledger,
+  through: time.Date,
+  entries: [Entry],
+) -> Bool {
+  all = @ledger.invoices
+
+  (@bill.phases.size > 0 or @bill.expenses.size > 0)
+    and @bill.period is some(period)
+    and period.number == before.invoices.size + 1
+    and period.through == through
+    and period.previous == before.invoices.last()?.through
+    and period.waiting_minutes
+      == entries.filter(entry => entry.work.date > through).sum(entry => entry.minutes)
+    and period.fees_to_date.original == all.sum(invoice => invoice.fees.original)
+    and period.fees_to_date.billed == all.sum(invoice => invoice.fees.billed)
+    and every step: Step {
+      period.fees_to_date.reduction(step) == all.sum(invoice => invoice.fees.reduction(step))
+    }
+}
+
+spec fn has_each_phase(terms: Agreement, issued: [IssuedLine]) -> Bool {
+  every line in issued { terms.phase(line.work.project, line.terms.phase) is not none }
+}
+
+// The bill is for just what these records add to the ledger, with its caps and its volume discount
+// running on from the ledger's.
+pub spec fn bills_increases(
+  bill: Bill,
+  book: Ledger,
+  terms: Agreement,
+  entries: [Entry],
+  write_downs: [WriteDown],
+  spent: [Expense],
+) -> Bool {
+  bill.is_for(terms)
+    and has_next_lines(bill.phases, book.all_lines(), terms, entries, write_downs)
+    and run_on_from(bill.phases, book.all_phases(), terms)
+    and bill.adds_up(terms, bill.expenses, book.all_phases())
+    and bill.is_consistent()
+    and every id: ExpenseId {
+      expenses.cents_on(bill.expenses, id) == increases.added_cents(book.all_expenses(), spent, id)
+    }
+}
+
+spec fn has_next_lines(
+  bills: [PhaseBill],
+  issued: [IssuedLine],
+  terms: Agreement,
+  entries: [Entry],
+  write_downs: [WriteDown],
+) -> Bool {
+  (every phase in bills {
+    phase.lines.size > 0 and every line in phase.lines {
+      increases.is_next_line(line, issued, terms, entries, write_downs)
+        and phases.phase_of(line) == phase.id
+    }
+  })
+    and (every entry in entries {
+      increases.has_work(issued, entry.work) or billing.has_line_for(bills, entry.work)
+    })
+    and every work: DailyTask {
+      phases.minutes_on(bills, work) == increases.added_minutes(issued, entries, work)
+    }
+}
+
+spec fn run_on_from(bills: [PhaseBill], earlier: [PhaseTotal], terms: Agreement) -> Bool {
+  phases.has_each_phase_once(bills)
+    and (every phase in bills { phase.follows(terms, phases.billed_on(earlier, phase.id)) })
+    and billing.keep_to_caps(bills, terms, earlier)
 }

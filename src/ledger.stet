@@ -1,5 +1,7 @@
 // One client's issued invoices. It holds internal figures, so it isn't for the client's eyes.
 
+part proofs/ledger
+
 import json { Json }
 import time
 import ./agreement { Agreement }
@@ -7,7 +9,9 @@ import ./billing { Bill }
 import ./expenses { Expense }
 import ./fees { Fees }
 import ./increases { IssuedLine }
-import ./phases { PhaseTotal }
+import ./lines { Line }
+import ./phases { PhaseBill, PhaseTotal }
+import ./timesheet { DailyTask }
 
 // An invoice's number is its position, counting from 1.
 pub type Ledger {
@@ -28,25 +32,82 @@ pub data IssuedInvoice {
 }
 
 pub fn Ledger.new(terms: Agreement) -> Ledger {
+  claim result.invoices.is_empty()
+
   Ledger { client: terms.client, currency: terms.currency, invoices: [] }
 }
 
 internal fn Ledger.record(edit self, bill: Bill, through: time.Date) {
+  claim @extends(old self, bill, through)
+
+  billed = bill.phases.flat_map(phase => phase.lines)
+  recorded = billed.map(line => IssuedLine(line))
+  prove every work: DailyTask {
+    increases.minutes_on(recorded, work) == phases.minutes_on(bill.phases, work)
+  } by {
+    records_keep_minutes(recorded, billed, work)
+    joining_keeps_minutes(bill.phases, work)
+  }
+
   @invoices.push(IssuedInvoice {
     through,
-    lines: bill.phases.flat_map(phase => phase.lines.map(line => IssuedLine(line))),
+    lines: recorded,
     phases: bill.phases.map(phase => PhaseTotal { id: phase.id, billed: phase.fees.billed }),
     fees: bill.fees,
     expenses: bill.expenses,
   })
 }
 
-internal fn Ledger.lines(self) -> List<IssuedLine> { @invoices.flat_map(invoice => invoice.lines) }
+internal fn Ledger.lines(self) -> List<IssuedLine> {
+  claim result == @all_lines()
+
+  @invoices.flat_map(invoice => invoice.lines)
+}
 
 internal fn Ledger.phases(self) -> List<PhaseTotal> {
+  claim result == @all_phases()
+
   @invoices.flat_map(invoice => invoice.phases)
 }
 
 internal fn Ledger.expenses(self) -> List<Expense> {
+  claim result == @all_expenses()
+
   @invoices.flat_map(invoice => invoice.expenses)
+}
+
+pub spec fn Ledger.all_lines(self) -> [IssuedLine] { @invoices.flat_map(invoice => invoice.lines) }
+
+pub spec fn Ledger.all_phases(self) -> [PhaseTotal] {
+  @invoices.flat_map(invoice => invoice.phases)
+}
+
+pub spec fn Ledger.all_expenses(self) -> [Expense] {
+  @invoices.flat_map(invoice => invoice.expenses)
+}
+
+// The ledger is the earlier one with one more invoice, which has just what the bill does.
+pub spec fn Ledger.extends(self, earlier: Ledger, bill: Bill, through: time.Date) -> Bool {
+  @client == earlier.client
+    and @currency == earlier.currency
+    and @invoices.last() is some(invoice)
+    and @invoices == earlier.invoices + [invoice]
+    and invoice.through == through
+    and invoice.is_record_of(bill)
+}
+
+spec fn IssuedInvoice.is_record_of(self, bill: Bill) -> Bool {
+  billed = bill.phases.flat_map(phase => phase.lines)
+
+  @fees == bill.fees
+    and @expenses == bill.expenses
+    and @phases.size == bill.phases.size
+    and (every at, phase in bill.phases {
+      @phases[at].id == phase.id and @phases[at].billed == phase.fees.billed
+    })
+    and @lines.size == billed.size
+    and (every at, line in billed { @lines[at].is_record_of(line) })
+    and every work: DailyTask {
+      increases.minutes_on(@lines, work) == phases.minutes_on(bill.phases, work)
+    }
 }

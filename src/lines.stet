@@ -2,7 +2,7 @@
 
 import ./agreement { Agreement, Person, Task }
 import ./fees { Fees }
-import ./money { Amount, Minutes, Percent }
+import ./money { Amount, Minutes, Percent, cents_for, share_of }
 import ./rates { Job, RateCard }
 import ./timesheet { DailyTask, Entry, Increment }
 
@@ -80,7 +80,7 @@ pub fn price(terms: Agreement, card: RateCard, day: Entry, write_downs: [WriteDo
     result.work == day.work and result.recorded_minutes == day.minutes and result.follows(terms)
   }
 
-  claim if succeeds { result.write_downs == write_downs }
+  claim if succeeds { result.write_downs == write_downs and result.adds_to(0) }
   claim if fails Unpriced(refusal) {
     refusal.work == day.work and refusal.is_deserved(terms, day.minutes, write_downs)
   }
@@ -109,7 +109,22 @@ internal fn LineTerms.price(
   issued: Minutes = 0,
 ) -> Line {
   require issued <= day.minutes
+  claim if succeeds {
+    result.work == day.work
+      and result.recorded_minutes == day.minutes - issued
+      and result.is_on(self)
+      and result.adds_to(issued)
+      and result.write_downs == write_downs
+  }
 
+  claim if fails Unpriced(refusal) {
+    refusal.work == day.work
+      and refusal.reason is :written_down_beyond(fee)
+      and fee.units == @after_travel(day.minutes) - @after_travel(issued)
+      and write_downs.sum(write_down => write_down.amount) > fee
+  }
+
+  proof timesheet.more_time_never_rounds_lower(@increment, issued, day.minutes)
   whole = @charge(day.minutes)
   before = @charge(issued)
   time_fee = whole.time_fee - before.time_fee
@@ -182,6 +197,9 @@ pub spec fn Line.follows(self, terms: Agreement) -> Bool {
 
   @role == person.role
     and @phase == task.phase
+    and @standard_rate == person.standard_rate
+    and @increment == terms.increment
+    and @percent_billed == percent_billed
     and rates.is_agreed(@hourly, terms.rates, job_for(@work, @role))
     and terms.increment.rounds_to(@recorded_minutes, @billed_minutes)
     and money.is_fee_for(@fees.original.units, @recorded_minutes, person.standard_rate)
@@ -195,9 +213,49 @@ pub spec fn Line.follows(self, terms: Agreement) -> Bool {
     and @fees.reduction(:volume) == 0
 }
 
+pub spec fn Line.is_on(self, terms: LineTerms) -> Bool {
+  @role == terms.role
+    and @phase == terms.phase
+    and @standard_rate == terms.standard_rate
+    and @hourly == terms.hourly
+    and @increment == terms.increment
+    and @percent_billed == terms.percent_billed
+}
+
+// Each of the line's figures is that of its whole daily task, less that of the minutes that were
+// issued. So a task's lines add up to what one line for it would be.
+pub spec fn Line.adds_to(self, issued: Int) -> Bool {
+  opaque
+
+  whole = issued + @recorded_minutes
+  (billed_before, billed) = (@increment.rounded(issued), @increment.rounded(whole))
+  (fee_before, fee) = (cents_for(billed_before, @hourly), cents_for(billed, @hourly))
+  after_rates = cents_for(whole, @hourly) - cents_for(issued, @hourly)
+  after_travel = share_of(fee, @percent_billed) - share_of(fee_before, @percent_billed)
+
+  @billed_minutes == billed - billed_before
+    and @time_fee.units == fee - fee_before
+    and @fees.original.units == cents_for(whole, @standard_rate) - cents_for(issued, @standard_rate)
+    and @fees.reduction(:rates).units == @fees.original.units - after_rates
+    and @fees.reduction(:rounding).units == after_rates - @time_fee.units
+    and @fees.reduction(:travel).units == @time_fee.units - after_travel
+    and @fees.reduction(:write_downs) == @write_downs.sum(write_down => write_down.amount)
+    and @fees.billed.units == after_travel - @fees.reduction(:write_downs).units
+    and @fees.reduction(:caps) == 0
+    and @fees.reduction(:volume) == 0
+}
+
+spec fn LineTerms.after_travel(self, recorded: Int) -> Int {
+  share_of(cents_for(@increment.rounded(recorded), @hourly), @percent_billed)
+}
+
 // What's billed can be worked out from the figures that a client is shown.
 pub spec fn Line.is_consistent(self) -> Bool {
   @fees.billed == @time_fee - @fees.reduction(:travel) - @fees.reduction(:write_downs)
+}
+
+pub spec fn minutes_on(priced: [Line], work: DailyTask) -> Int {
+  priced.sum(line => if line.work == work { line.recorded_minutes } else { 0 })
 }
 
 pub spec fn Line.has_its(self, all: [WriteDown]) -> Bool {

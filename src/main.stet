@@ -28,6 +28,10 @@ Options is cli.Cli {
   document as "DOCUMENT", agreement as "AGREEMENT", time as "TIME"
 }
 
+// An invoice is recorded only once it has been printed, and a preview changes nothing.
+claim before record(_, _, _) { io.write_stdout returned _ }
+claim never uses files except [files.read, lock_latest, rehearse_save, record]
+
 data Failure { exit_code: u8, message: Text }
 
 const refused = 1
@@ -149,6 +153,8 @@ fn record(path: Path, saved: Str, is_first: Bool) fails io.Error {
 }
 
 fn run(options: Options) fails Failure {
+  claim if options.document is not :issue { record never called }
+
   (some(file), some(through)) = (options.ledger, options.through) else {
     bill = price(options)
     return print(

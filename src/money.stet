@@ -45,9 +45,12 @@ pub fn total_minutes(parts: [Minutes]) -> Minutes fails TooLarge {
 pub fn fee_for(minutes: Minutes, hourly: Amount) -> Amount fails TooLarge {
   claim fails == ((hourly.units * minutes + 30) / 60 > Int.max_value())
   claim if succeeds { is_fee_for(result.units, minutes, hourly) }
+  claim if succeeds { result.units == cents_for(minutes, hourly) }
 
   hourly.mul_div(minutes, 60, :half_up) else fail TooLarge {}
 }
+
+pub spec fn cents_for(minutes: Int, hourly: Amount) -> Int { (hourly.units * minutes + 30) / 60 }
 
 pub spec fn is_fee_for(cents: Int, minutes: Int, hourly: Amount) -> Bool {
   -30 < cents * 60 - hourly.units * minutes <= 30
@@ -56,8 +59,13 @@ pub spec fn is_fee_for(cents: Int, minutes: Int, hourly: Amount) -> Bool {
 // Takes a percentage to the nearest cent. Half a cent rounds up.
 pub fn share(whole: Amount, percent: Percent) -> Amount {
   claim result <= whole and is_share(result.units, whole, percent)
+  claim result.units == share_of(whole.units, percent)
 
   whole.mul_div(percent.units, 100_00, :half_up) else never
+}
+
+pub spec fn share_of(cents: Int, percent: Percent) -> Int {
+  (cents * percent.units + 50_00) / 100_00
 }
 
 pub spec fn is_share(cents: Int, whole: Amount, percent: Percent) -> Bool {

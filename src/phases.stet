@@ -5,6 +5,7 @@ import ./agreement { Agreement, Phase }
 import ./fees { Fees, Step }
 import ./lines { Line }
 import ./money { Amount, Money }
+import ./timesheet { DailyTask }
 
 pub data PhaseId { project: Text, name: Text }
 
@@ -27,7 +28,7 @@ pub fn gather(terms: Agreement, priced: [Line], earlier: [PhaseTotal] = []) -> L
   proved require every line in priced { terms.phase(line.work.project, line.phase) is not none }
   claim if succeeds {
     every phase in result {
-      phase.follows(terms, earlier)
+      phase.follows(terms, billed_on(earlier, phase.id))
         and phase.lines.size > 0
         and phase.lines == priced.filter(line => phase_of(line) == phase.id)
     }
@@ -44,7 +45,15 @@ pub fn gather(terms: Agreement, priced: [Line], earlier: [PhaseTotal] = []) -> L
     recorded_minutes(result) == priced.sum(line => line.recorded_minutes)
   }
 
+  claim if succeeds {
+    every work: DailyTask { minutes_on(result, work) == lines.minutes_on(priced, work) }
+  }
+
   history = earlier.group_by(total => total.id)
+  prove every id: PhaseId {
+    (history.get(id) else []) == earlier.filter(total => total.id == id)
+  }
+
   groups = priced.group_by(phase_of)
   proof sum_by_groups(priced, phase_of, groups, line => line.recorded_minutes)
   spec entries = groups.entry_list()
@@ -53,10 +62,18 @@ pub fn gather(terms: Agreement, priced: [Line], earlier: [PhaseTotal] = []) -> L
   prove every i in 0..bills.size {
     bills[i].id == entries[i].key
       and identical(bills[i].lines, entries[i].value)
-      and bills[i].follows(terms, earlier)
+      and bills[i].follows(terms, billed_on(earlier, bills[i].id))
   }
 
   prove recorded_minutes(bills) == priced.sum(line => line.recorded_minutes)
+  prove every work: DailyTask { minutes_on(bills, work) == lines.minutes_on(priced, work) } by {
+    sum_by_groups(priced, phase_of, groups, line => if line.work == work {
+      line.recorded_minutes
+    } else {
+      0
+    })
+  }
+
   bills.sorted_by(phase => phase.id.project[..])
 }
 
@@ -70,7 +87,9 @@ pub fn phase_of(line: Line) -> PhaseId {
 fn bill_phase(terms: Agreement, id: PhaseId, group: [Line], earlier: [PhaseTotal]) -> PhaseBill {
   proved require are_uncapped(group), terms.phase(id.project, id.name) is not none
   claim if succeeds {
-    result.id == id and identical(result.lines, group) and result.follows(terms, earlier)
+    result.id == id
+      and identical(result.lines, group)
+      and result.follows(terms, earlier.sum(total => total.billed))
   }
 
   agreed = terms.phase(id.project, id.name) else panic("a checked agreement has each task's phase")
@@ -81,17 +100,19 @@ fn bill_phase(terms: Agreement, id: PhaseId, group: [Line], earlier: [PhaseTotal
 }
 
 pub fn total_billed(totals: [PhaseTotal]) -> Amount {
+  claim if succeeds { result == totals.sum(total => total.billed) }
+
   money.total(totals.map(total => total.billed))
 }
 
 // The phase bills what its lines come to, or all that its cap has left if that's less. The
 // difference is put down to the cap, and each other step gave away what it did on the lines.
-pub spec fn PhaseBill.follows(self, terms: Agreement, earlier: [PhaseTotal]) -> Bool {
+pub spec fn PhaseBill.follows(self, terms: Agreement, in_ledger: Money) -> Bool {
   uncapped = @lines.sum(line => line.fees.billed)
 
   terms.phase(@id.project, @id.name) is some(agreed)
     and @terms.cap == agreed.cap
-    and @terms.billed_before == agreed.billed_before + billed_on(earlier, @id)
+    and @terms.billed_before == agreed.billed_before + in_ledger
     and @fees.original == @lines.sum(line => line.fees.original)
     and match agreed.cap {
       none => @fees.billed == uncapped
@@ -130,4 +151,8 @@ pub spec fn has_each_phase_once(phases: [PhaseBill]) -> Bool {
 
 pub spec fn recorded_minutes(phases: [PhaseBill]) -> Int {
   phases.sum(phase => phase.lines.sum(line => line.recorded_minutes))
+}
+
+pub spec fn minutes_on(phases: [PhaseBill], work: DailyTask) -> Int {
+  phases.sum(phase => lines.minutes_on(phase.lines, work))
 }

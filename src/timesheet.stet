@@ -115,7 +115,10 @@ pub data Increment { minutes: IncrementMinutes = 1, rounding: Rounding = :up }
 
 // Rounds to a whole number of increments. With `nearest`, half an increment rounds up.
 pub fn Increment.round(self, recorded: Minutes) -> Minutes fails TooLarge {
-  claim if succeeds { @rounds_to(recorded, result) }
+  claim if succeeds {
+    @rounds_to(recorded, result) and result == @rounded(recorded)
+  }
+
   claim if fails {
     not any billed: Minutes { @rounds_to(recorded, billed) }
   }
@@ -129,6 +132,19 @@ pub fn Increment.round(self, recorded: Minutes) -> Minutes fails TooLarge {
 
   below = recorded - over
   if goes_up { below.checked_add(@minutes) else fail TooLarge {} } else { below }
+}
+
+pub spec fn Increment.rounded(self, recorded: Int) -> Int {
+  @minutes * match @rounding {
+    :up => (recorded + @minutes - 1) / @minutes
+    :nearest => (recorded + @minutes / 2) / @minutes
+    :down => recorded / @minutes
+  }
+}
+
+pub proof fn more_time_never_rounds_lower(increment: Increment, less: Minutes, more: Minutes) {
+  require less <= more
+  claim increment.rounded(less) <= increment.rounded(more)
 }
 
 pub spec fn Increment.rounds_to(self, recorded: Int, billed: Int) -> Bool {

@@ -27,6 +27,12 @@ pub fn discount(tiers: [Tier], fees: Amount) -> Amount {
 // Returns what `fees` add to the discount on the fees `before` them. Both discounts are rounded
 // before one is taken from the other, so the parts of a ledger add up to the discount on the whole.
 pub fn added_discount(tiers: [Tier], before: Amount, fees: Amount) -> Amount fails TooLarge {
+  claim fails == (before.units + fees.units > Int.max_value())
+  claim if succeeds {
+    result <= fees and result == discount(tiers, before + fees) - discount(tiers, before)
+  }
+
+  proof discount_grows_with_fees(by_threshold(tiers), before.units, before.units + fees.units)
   discount(tiers, money.add(before, fees)) - discount(tiers, before)
 }
 
@@ -49,15 +55,15 @@ pub proof fn more_fees_never_cost_less(tiers: [Tier], less: Amount, more: Amount
   require less <= more
   claim less - discount(tiers, less) <= more - discount(tiers, more)
 
-  discount_grows_no_faster_than_fees(by_threshold(tiers), less.units, more.units)
+  discount_grows_with_fees(by_threshold(tiers), less.units, more.units)
 }
 
-proof fn discount_grows_no_faster_than_fees(rising: [Tier], less: Int, more: Int) {
+proof fn discount_grows_with_fees(rising: [Tier], less: Int, more: Int) {
   require less <= more
-  claim exact_discount(rising, more) - exact_discount(rising, less) <= (more - less) * 100_00
+  claim 0 <= exact_discount(rising, more) - exact_discount(rising, less) <= (more - less) * 100_00
 
   if rising.last() is some(top) {
-    discount_grows_no_faster_than_fees(
+    discount_grows_with_fees(
       rising[..rising.size - 1],
       min(less, top.above.units),
       min(more, top.above.units),
