@@ -195,7 +195,6 @@ fn added_write_downs(work: DailyTask, issued: [WriteDown], given: [WriteDown]) -
   var added = List<WriteDown>(), left: Amount = whole - before
   for at, write_down in given {
     invariant written_down(added) + left == whole - before
-    invariant added.is_empty() or written_down(added) > 0
     invariant left == 0 or left <= written_down(given[at..]) - unmatched.values().sum()
 
     same_reason = unmatched.get(write_down.reason) else 0

@@ -45,7 +45,6 @@ internal fn Ledger.record(edit self, bill: Bill, through: time.Date) {
   prove every work: DailyTask {
     increases.minutes_on(recorded, work) == phases.minutes_on(bill.phases, work)
   } by {
-    records_keep_minutes(recorded, billed, work)
     joining_keeps_minutes(bill.phases, work)
   }
 

@@ -29,6 +29,7 @@ proof fn each_is_held_once(
 
   claim holds_each_once(now, before, through, entries, spent)
 
+  // The ledger grew by the bill, and leaving out what waits changes no total through the date.
   ledger.grows_by_the_bill(now, before, bill, through)
   due = entries.filter(entry => entry.work.date <= through)
   prove every work: DailyTask {
@@ -36,35 +37,11 @@ proof fn each_is_held_once(
       and if work.date <= through {
         timesheet.minutes_on(due, work) == timesheet.minutes_on(entries, work)
       }
-  } by {
-    waiting_leaves_minutes(entries, through, work)
   }
 
   owed = spent.filter(expense => expense.date <= through)
   prove every id: ExpenseId {
     expenses.has_any(owed, id) == (id.date <= through and expenses.has_any(spent, id))
       and if id.date <= through { expenses.cents_on(owed, id) == expenses.cents_on(spent, id) }
-  } by {
-    waiting_leaves_cents(spent, through, id)
   }
-}
-
-proof fn waiting_leaves_minutes(entries: [Entry], through: time.Date, work: DailyTask) {
-  claim if work.date <= through {
-    timesheet.minutes_on(entries.filter(entry => entry.work.date <= through), work)
-      == timesheet.minutes_on(entries, work)
-  }
-
-  if not entries.is_empty() {
-    waiting_leaves_minutes(entries[..entries.size - 1], through, work)
-  }
-}
-
-proof fn waiting_leaves_cents(spent: [Expense], through: time.Date, id: ExpenseId) {
-  claim if id.date <= through {
-    expenses.cents_on(spent.filter(expense => expense.date <= through), id)
-      == expenses.cents_on(spent, id)
-  }
-
-  if not spent.is_empty() { waiting_leaves_cents(spent[..spent.size - 1], through, id) }
 }

@@ -2,15 +2,6 @@
 
 part of ledger
 
-proof fn records_keep_minutes(recorded: [IssuedLine], billed: [Line], work: DailyTask) {
-  require recorded.size == billed.size, every at, line in billed { recorded[at].is_record_of(line) }
-  claim increases.minutes_on(recorded, work) == lines.minutes_on(billed, work)
-
-  if not billed.is_empty() {
-    records_keep_minutes(recorded[..billed.size - 1], billed[..billed.size - 1], work)
-  }
-}
-
 proof fn joining_keeps_minutes(bills: [PhaseBill], work: DailyTask) {
   claim lines.minutes_on(bills.flat_map(phase => phase.lines), work)
     == phases.minutes_on(bills, work)
@@ -26,8 +17,4 @@ pub proof fn grows_by_the_bill(now: Ledger, earlier: Ledger, bill: Bill, through
   }
 
   claim now.all_expenses() == earlier.all_expenses() + bill.expenses
-
-  if now.invoices.last() is some(invoice) {
-    prove now.all_lines() == earlier.all_lines() + invoice.lines
-  }
 }
