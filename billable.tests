@@ -49,3 +49,24 @@ test "a long text of any kind is printed whole, and widens only the lines that i
     == documents_with(name, name).words().list()
   expect printed.lines().all(line => line.contains(long_name) or line.char_count() <= 200)
 }
+
+test "a month is billed in two parts, with the ledger kept as text between them" {
+  agreed = read_agreement(terms.utf8_lossy())
+  entries = read_entries(worked.utf8_lossy())
+  write_downs = read_write_downs(waived.utf8_lossy())
+  costs = read_expenses(spent.utf8_lossy())
+  one = issue(Ledger(agreed), entries[0].work.date, agreed, entries, write_downs, costs)
+  two = issue(
+    read_ledger(write_ledger(one.ledger)),
+    entries[4].work.date,
+    agreed,
+    entries,
+    write_downs,
+    costs,
+  )
+
+  expect (one.bill.amount_due, two.bill.amount_due) == (1584.50, 1147.19)
+  expect two.bill.period?.fees_to_date == price(agreed, entries, write_downs, costs).fees
+  expect client_invoice(two.bill).starts_with("Invoice 2 for")
+  expect draft_invoice(two.bill) == client_invoice(two.bill).replace("Invoice 2", "Draft invoice 2")
+}

@@ -2,6 +2,7 @@ import ./agreement { Phase, Task }
 import ./money { Amount, TooLarge }
 import ./rates { Rate }
 import ./samples { entry, march, plain_agreement, write_down }
+import ./timesheet { Increment }
 import ./volume { Tier }
 
 // Ann's hour on the 2nd has been billed, at 300.
@@ -139,4 +140,12 @@ test "totals to date that don't fit are refused" {
     entry("Ann", "build", most - 60),
   ]).bill.period?.fees_to_date.billed.units == most
   expect issue(book, march(10), terms, [entry("Ann", "build", most - 59)]) fails TooLarge {}
+}
+
+test "late time gives the same invoice and ledger, however it's split" (pieces: List<u8>) {
+  terms = Agreement { ..plain_agreement(), increment: Increment { minutes: 15 } }
+  split = pieces.map(minutes => entry("Ann", "design", minutes)) + [entry("Ann", "design", 61)]
+  whole = [entry("Ann", "design", split.sum(piece => piece.minutes))]
+  expect issue(first(terms), march(20), terms, split)
+    == issue(first(terms), march(20), terms, whole)
 }

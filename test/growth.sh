@@ -53,3 +53,28 @@ done
 
 run report
 grep -Eq '^Billed fees +4,320,000\.10$' report
+
+# So does a ledger, when each of its tasks, write-downs and expenses grows.
+issue() {
+  "$PROGRAM" issue agreement.json time.csv --write-downs waived.csv --expenses spent.csv \
+    --ledger ledger --through 2026-03-31 "$@" > invoice
+}
+
+issue --first
+grep -Eq '^Amount due +4,620,000\.10$' invoice
+
+# The caps are used up, so only the expenses add anything.
+rows date,person,project,task,minutes '2026-03-02,person @,project @,task @,120' > time.csv
+rows date,person,project,task,amount,reason '2026-03-02,person @,project @,task @,20,late' > waived.csv
+rows date,project,description,amount '2026-03-02,project @,Train,6' > spent.csv
+issue
+grep -Eq '^Amount due +60,000\.00$' invoice
+
+# Here all the rows are for one daily task and one expense.
+for times in 1 2; do
+  rows date,person,project,task,minutes "2026-03-03,person 1,project 1,task 1,${times}0" > time.csv
+  rows date,person,project,task,amount,reason "2026-03-03,person 1,project 1,task 1,$times,why @" > waived.csv
+  rows date,project,description,amount "2026-03-03,project 1,Train,$times" > spent.csv
+  issue
+  grep -Eq '^Amount due +60,000\.00$' invoice
+done
