@@ -153,7 +153,9 @@ fn record(path: Path, saved: Str, is_first: Bool) fails io.Error {
 }
 
 fn run(options: Options) fails Failure {
-  claim if options.document is not :issue { record never called }
+  claim if options.document is not :issue {
+    lock_latest never called and rehearse_save never called and record never called
+  }
 
   (some(file), some(through)) = (options.ledger, options.through) else {
     bill = price(options)
