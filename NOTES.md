@@ -40,11 +40,10 @@ Each holds on every invoice, and across a ledger.
 
 With a ledger:
 - A daily task's terms are fixed by its first line, even one for nothing. They include the standard rate.
-- A write-down can be added to a billed daily task only along with more time, and only up to what that time charges.
 - For a late line, the report lists what each write-down adds to those that were issued with the same reason. If reasons were reworded, the increase goes to the earliest such rows.
 - Expenses that the ledger doesn't have are listed row by row, even if they look the same. One that grew is listed where its first row is.
-- The report marks late lines too, and has the same heading before and after an invoice is issued.
-- A record that waits, or that's unchanged, isn't checked against the agreement. Its file still has to be well formed.
+- The report marks late lines too. It's always a preview, but its heading doesn't say "Draft".
+- A record that waits, or that's unchanged, needn't name a person, project or task of the agreement. Its file still has to be well formed.
 - A phase counts as billed once an invoice has listed it, even for 0.00.
 - A ledger has a checksum, so one that's been edited is refused as malformed.
 - `issue` tries writing the ledger, then prints, and then records. If that last step fails, it exits with 3 and says not to send the invoice.
