@@ -1,8 +1,7 @@
 # Notes
 
 ## Open questions
-1. **Should a record that's been renamed be recognized?** It isn't. If a person, a task or an expense's description is spelled another way in a later export, or its date is corrected, it's a new record and is billed again, marked "(late)". Telling the two apart would take an id in the exports.
-2. **Should a DATE far in the future be refused?** It's accepted, and after `--through 2062-03-31` the ledger refuses every earlier DATE. The only way back is a copy of the ledger. Refusing it would make an answer depend on the clock.
+1. **May a ledger's office charge be a cent off the percentage of its own "Total fees"?** It can be, since rounding each invoice alone would break rule 8. At 1%, two invoices for 50.50 would charge 0.51 each, where one for 101.00 charges 1.01. So the second charges 0.50, as "With a ledger" says below. To round each alone, rule 8 would have to leave out the office charge.
 
 ## Rules that must always hold
 Each holds on every invoice, and across a ledger.
@@ -16,6 +15,7 @@ Each holds on every invoice, and across a ledger.
 7. No minute or expense is billed twice, and none that's given and dated through DATE is missed.
 8. Under an unchanged agreement, the issued invoices add up to one invoice for the same records, to the cent: original fees, each reduction and the amount due.
 9. A failed or interrupted `issue` never leaves the ledger half changed, or records an invoice that wasn't printed.
+10. The invoice's rows add up to the amount due, with the office charge counted once.
 
 ## Other rules
 - The most specific rate is the one that names the most. A role, a task and a project count one each, and a person counts two, since naming a person also settles the role. So Ann's rate beats the partners' rate and a project's rate, but ties with "partners on Atlas", and loses to "partners' interviews on Atlas".
@@ -32,6 +32,8 @@ Each holds on every invoice, and across a ledger.
 - Write-downs are refused if they come to more than their line's fee after the travel reduction, or if no time was recorded for their daily task. The client sees them as a "Courtesy reduction".
 - Without a ledger, nothing is remembered between invoices, and every record is billed whatever its date.
 - A cap counts each "Phase total", so the volume discount doesn't free any of it.
+- The office charge is `office_charge_percent` of "Total fees", to the nearest cent, with half a cent going up. Expenses bear none of it. It isn't a fee, so it uses no cap, earns no volume discount and isn't in the report.
+- The office charge's row is just above "Amount due", and a charge of 0.00 has none.
 - A `cap` of `null` means no cap.
 - If `billed_before` is already over the cap, the phase bills nothing, and nothing is refunded.
 - Phases are listed by project name, and then by when their work began. One with no time in this period isn't listed.
@@ -40,6 +42,8 @@ Each holds on every invoice, and across a ledger.
 
 With a ledger:
 - A daily task's terms are fixed by its first line, even one for nothing. They include the standard rate.
+- The office charge is at today's percentage, on late lines too. Adding or changing it reopens no invoice.
+- While that percentage stays the same, its rounding runs on: an invoice charges the rounded percentage of all the fees since it last changed, less what's been charged on them. The first invoice at a new percentage is rounded alone. A change to any other term doesn't start it afresh, since a ledger doesn't keep the agreement.
 - For a late line, the report lists what each write-down adds to those that were issued with the same reason. If reasons were reworded, the increase goes to the earliest such rows.
 - Expenses that the ledger doesn't have are listed row by row, even if they look the same. One that grew is listed where its first row is.
 - The report marks late lines too. It's always a preview, but its heading doesn't say "Draft".
