@@ -15,6 +15,7 @@ pub data Agreement {
   increment: Increment = Increment {},
   travel_percent_billed: Percent = 100,
   volume_discounts: List<Tier> = [],
+  office_charge_percent: Percent = 0,
 }
 
 pub Agreement is Json

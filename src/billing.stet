@@ -5,7 +5,7 @@ import ./agreement { Agreement, Mistake }
 import ./expenses { Expense, UnknownProject }
 import ./fees { Fees, Step }
 import ./lines { Line, Unpriced, WriteDown }
-import ./money { Amount, Minutes }
+import ./money { Amount, Minutes, Percent }
 import ./phases { PhaseBill, PhaseTotal }
 import ./rates { RateCard }
 import ./timesheet { DailyTask, Entry }
@@ -19,6 +19,8 @@ pub data Bill {
   fees: Fees,
   expenses: List<Expense>,
   expense_total: Amount,
+  office_charge_percent: Percent = 0,
+  office_charge: Amount = 0,  // It isn't a fee, so `fees` leaves it out.
   amount_due: Amount,
   period: Period? = none,
 }
@@ -145,6 +147,7 @@ pub fn total_up(
     volume.added_discount(terms.volume_discounts, phases.total_billed(earlier), capped.billed)
   total = capped.after(:volume, capped.billed - discount)
   expense_total = expenses.total(terms, spent)
+  office_charge = money.share(total.billed, terms.office_charge_percent)
 
   Bill {
     client: terms.client,
@@ -153,7 +156,9 @@ pub fn total_up(
     fees: total,
     expenses: spent.sorted_by(expense => expense.date),
     expense_total,
-    amount_due: money.add(total.billed, expense_total),
+    office_charge_percent: terms.office_charge_percent,
+    office_charge,
+    amount_due: money.total([total.billed, expense_total, office_charge]),
   }
 }
 
@@ -176,7 +181,7 @@ pub spec fn keep_to_caps(bills: [PhaseBill], terms: Agreement, earlier: [PhaseTo
 }
 
 // The totals are those of the phases, step by step, less what they add to the volume discount on
-// the earlier ones, plus the expenses at cost.
+// the earlier ones, plus the expenses at cost and the office charge.
 pub spec fn Bill.adds_up(self, terms: Agreement, spent: [Expense], earlier: [PhaseTotal]) -> Bool {
   capped = Amount.of(@phases.sum(phase => phase.fees.billed)) else return false
   before = Amount.of(earlier.sum(total => total.billed)) else return false
@@ -190,7 +195,7 @@ pub spec fn Bill.adds_up(self, terms: Agreement, spent: [Expense], earlier: [Pha
     and every step: Step {
       step is :volume or @fees.reduction(step) == @phases.sum(phase => phase.fees.reduction(step))
     }
-    and @amount_due == @fees.billed + spent.sum(expense => expense.amount)
+    and @amount_due == @fees.billed + spent.sum(expense => expense.amount) + @office_charge
 }
 
 // Each total can be worked out from its parts. An invoice needs no more than this to add up.
@@ -198,7 +203,7 @@ pub spec fn Bill.is_consistent(self) -> Bool {
   (every phase in @phases { phase.is_consistent() })
     and @fees.billed == @phases.sum(phase => phase.fees.billed) - @fees.reduction(:volume)
     and @expense_total == @expenses.sum(expense => expense.amount)
-    and @amount_due == @fees.billed + @expense_total
+    and @amount_due == @fees.billed + @expense_total + @office_charge
 }
 
 pub spec fn Bill.is_for(self, terms: Agreement) -> Bool {
@@ -210,7 +215,7 @@ pub spec fn Bill.lists(self, spent: [Expense]) -> Bool {
   is_permutation(@expenses, spent)
     and (every at in 1..@expenses.size { @expenses[at - 1].date <= @expenses[at].date })
     and @expense_total == @expenses.sum(expense => expense.amount)
-    and @amount_due == @fees.billed + @expense_total
+    and @amount_due == @fees.billed + @expense_total + @office_charge
 }
 
 // Every record has a line, each line has all of its daily task's minutes and write-downs, and the

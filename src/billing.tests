@@ -119,3 +119,30 @@ test "a bill whose totals fit is priced, whichever day the work was on" {
   ])
   expect bill.fees.reduction(:rates).units == -minutes
 }
+
+test "an office charge of half a cent goes up, and one of less is nothing" {
+  (hourly, percent, charge): (Amount, Percent, Amount) =
+    each((101, 1, 0.51), (100.98, 1, 0.50), (100, 0.01, 0.01), (99.98, 0.01, 0))
+  terms = Agreement {
+    ..plain_agreement(),
+    rates: [Rate { hourly }],
+    office_charge_percent: percent,
+  }
+
+  bill = price(terms, [entry("Ann", "design", 30)])
+  expect bill.fees.billed * 2 == hourly
+  expect (bill.office_charge, bill.amount_due) == (charge, bill.fees.billed + charge)
+}
+
+test "an office charge that takes the amount due past what fits is refused" {
+  var terms = Agreement {
+    ..plain_agreement(),
+    rates: [Rate { hourly: 0.60 }],  // A cent a minute.
+    office_charge_percent: 100,
+  }
+
+  terms.staff["Ann"].standard_rate = 0.60
+  half = Int.max_value() / 2
+  expect price(terms, [entry("Ann", "design", half)]).amount_due.units == 2 * half
+  expect price(terms, [entry("Ann", "design", half + 1)]) fails TooLarge {}
+}

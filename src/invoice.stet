@@ -47,6 +47,10 @@ fn all_rows(bill: Bill) -> List<Row> {
   var rows = fee_rows(bill)
   if not bill.expenses.is_empty() { rows.append(expense_rows(bill)) }
   rows.push(:gap)
+  if bill.office_charge > 0 {
+    rows.push(:charge("Office charge ({bill.office_charge_percent}%)", bill.office_charge))
+  }
+
   rows.push(:total("Amount due", bill.amount_due))
   rows
 }
@@ -153,6 +157,8 @@ pub spec fn look_alike(a: Bill, b: Bill) -> Bool {
     and a.fees.billed == b.fees.billed
     and a.expenses == b.expenses
     and a.expense_total == b.expense_total
+    and a.office_charge_percent == b.office_charge_percent
+    and a.office_charge == b.office_charge
     and a.amount_due == b.amount_due
 }
 

@@ -1,4 +1,4 @@
-import ./agreement { Phase }
+import ./agreement { Agreement, Phase }
 import ./billing
 import ./deals { Cost, Deal, Time }
 import ./lines { WriteDown }
@@ -30,6 +30,16 @@ test "an invoice shows how its total was reached" {
     "Total expenses                                                            80.25",
     "",
     "Amount due                                                             1,494.25",
+  ]
+}
+
+test "the office charge is just above the amount due" {
+  terms = Agreement { ..plain_agreement(), office_charge_percent: 2.5 }
+  expect render(billing.price(terms, [entry("Ann", "design", 60)])).lines().last_items(4) == [
+    "Total fees                                         300.00",
+    "",
+    "Office charge (2.50%)                                7.50",
+    "Amount due                                         307.50",
   ]
 }
 

@@ -464,3 +464,55 @@ test "a ledger that's empty, cut short or not text is refused" with scenarios {
     }
   })
 }
+
+// Writes the example's agreement to "charged", with this as the office charge's percentage.
+fn write_charged(percent: Str) {
+  field = "\"office_charge_percent\": {percent}, \"rates\""
+  write_file("charged", terms.utf8_lossy().replace(`"rates"`, field))
+}
+
+const charged_example = "charged time --write-downs waived --expenses spent"
+
+test "an office charge adds one row to the invoice, and nothing to the report" with scenarios {
+  (percent, row, due) = each(
+    ("3", "Office charge (3.00%) 79.42", "Amount due 2,811.11"),
+    ("2.5", "Office charge (2.50%) 66.18", "Amount due 2,797.87"),
+    ("100", "Office charge (100.00%) 2,647.19", "Amount due 5,378.88"),
+  )
+  with_example(() => {
+    write_charged(percent)
+    plain = printed("invoice {example}")
+    expect plain.has("Total fees 2,647.19") and plain.has("Total expenses 84.50")
+    expect printed("invoice {charged_example}") == plain[..plain.size - 1] + [row, due]
+    expect run_command("report {charged_example}") == run_command("report {example}")
+  })
+}
+
+test "an office charge of nothing has no row" with scenarios {
+  with_example(() => {
+    write_charged("0")
+    expect run_command("invoice {charged_example}") == run_command("invoice {example}")
+
+    write_charged("3")
+    write_file("time", "date,person,project,task,minutes\n")
+    expect printed("invoice charged time --expenses spent").last_items(2)
+      == ["Total expenses 84.50", "Amount due 84.50"]
+  })
+}
+
+test "a wrong office charge is refused, as a wrong travel percentage is" with scenarios {
+  wrong = each("100.01", "-1", "2.555", "null")
+  document = each("invoice", "report", "issue")
+  with_example(() => {
+    write_charged(wrong)
+    change("terms", `"travel_percent_billed": 50`, "\"travel_percent_billed\": {wrong}")
+    options = "time --ledger book --first --through 2026-03-31"
+    outcome = run_command("{document} charged {options}")
+    expect (outcome.exit_code, outcome.stdout, read_file("book")) == (1, "", none)
+    expect outcome.stderr.contains("office_charge_percent")
+    expect outcome.stderr
+      == run_command("{document} terms {options}").stderr
+        .replace("terms", "charged")
+        .replace("travel_percent_billed", "office_charge_percent")
+  })
+}
