@@ -126,11 +126,13 @@ fn price_lines(terms: Agreement, days: [Entry], write_downs: [WriteDown]) -> Lis
   days.map(day => lines.price(terms, card, day, by_work.get(day.work) else []))
 }
 
+// `charged_on` is the earlier fees that the office charge's rounding runs on from.
 pub fn total_up(
   terms: Agreement,
   take by_phase: List<PhaseBill>,
   spent: [Expense],
   earlier: [PhaseTotal] = [],
+  charged_on: Amount = 0,
 ) -> Bill {
   proved require every phase in by_phase { phase.fees.reduction(:volume) == 0 }
   claim if succeeds {
@@ -147,7 +149,7 @@ pub fn total_up(
     volume.added_discount(terms.volume_discounts, phases.total_billed(earlier), capped.billed)
   total = capped.after(:volume, capped.billed - discount)
   expense_total = expenses.total(terms, spent)
-  office_charge = money.share(total.billed, terms.office_charge_percent)
+  office_charge = money.added_share(charged_on, total.billed, terms.office_charge_percent)
 
   Bill {
     client: terms.client,

@@ -46,6 +46,7 @@ pub data Deal {
   limits: [Limit; 3],  // For each Stage.
   low_tier: (u32, Percent),
   high_tier: (u32, Percent),  // Its threshold counts from the low tier's.
+  office_percent: Percent,
 }
 
 pub type Few = Int where 0 <= it <= 3
@@ -86,6 +87,7 @@ pub fn Deal.agreement(self) -> Agreement {
       Tier { above: Money.units(high), percent: @high_tier.1 },
       Tier { above: Money.units(low), percent: @low_tier.1 },
     ],
+    office_charge_percent: @office_percent,
   }
 
   for at, who in Who.all {

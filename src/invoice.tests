@@ -81,7 +81,7 @@ test "a client who adds up the printed amounts gets each printed total" (
   expect rows.last() == ["Amount due", figure(bill.amount_due)]
 }
 
-fn expected_rows(bill: Bill) -> List<List<Text>> {
+fn expected_rows(bill: Bill, office_percent: Money) -> List<List<Text>> {
   var rows: List<List<Text>> = [["Invoice for Acme, in USD"], ["Time", "Rate", "Amount"]]
   for phase in bill.phases {
     rows.push(["{phase.id.project} / {phase.id.name}"])
@@ -122,6 +122,10 @@ fn expected_rows(bill: Bill) -> List<List<Text>> {
     rows.push(["Total expenses", figure(bill.expense_total)])
   }
 
+  if bill.office_charge != 0 {
+    rows.push(["Office charge ({figure(office_percent)}%)", figure(bill.office_charge)])
+  }
+
   rows + [["Amount due", figure(bill.amount_due)]]
 }
 
@@ -135,7 +139,7 @@ test "each figure is printed in its place, and nothing else is" (
   costs: List<Cost>,
 ) {
   bill = deal.untied().bill(times, costs)
-  expect rows_of(render(bill)) == expected_rows(bill)
+  expect rows_of(render(bill)) == expected_rows(bill, Money.units(deal.office_percent.units))
 }
 
 test "nothing on an invoice depends on a standard rate or a write-down's reason" (

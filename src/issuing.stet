@@ -129,7 +129,13 @@ fn bill_increases(
   earlier = book.phases()
   by_phase =
     phases.gather(terms, increases.new_lines(book.lines(), terms, entries, write_downs), earlier)
-  billing.total_up(terms, by_phase, increases.new_expenses(book.expenses(), spent), earlier)
+  billing.total_up(
+    terms,
+    by_phase,
+    increases.new_expenses(book.expenses(), spent),
+    earlier,
+    book.fees_charged_at(terms.office_charge_percent),
+  )
 }
 
 pub spec fn follows_on(book: Ledger, through: time.Date, terms: Agreement) -> Bool {

@@ -1,5 +1,5 @@
 import ./agreement { Phase, Task }
-import ./money { Amount, TooLarge }
+import ./money { Amount, Percent, TooLarge }
 import ./rates { Rate }
 import ./samples { entry, march, plain_agreement, write_down }
 import ./timesheet { Increment }
@@ -64,6 +64,31 @@ test "no cent drifts as a task grows" {
   }
 
   expect due == [1.67, 1.66, 1.67]
+}
+
+// Issues fees of 50.50 at each percentage in turn.
+fn office_charges(percents: [Percent]) -> List<Amount> {
+  var terms = Agreement { ..plain_agreement(), rates: [Rate { hourly: 101 }] }
+  var book = Ledger(terms), charges = List<Amount>()
+  for at, percent in percents {
+    terms.office_charge_percent = percent
+    next = issue(book, march(at + 1), terms, [entry("Ann", "design", 30, day: at + 1)])
+    charges.push(next.bill.office_charge)
+    book = next.ledger
+  }
+
+  charges
+}
+
+test "no cent of the office charge drifts while its percentage stays the same" {
+  expect office_charges([1, 1, 1, 1]) == [0.51, 0.50, 0.51, 0.50]
+  expect office_charges([0, 1, 1]) == [0, 0.51, 0.50]
+}
+
+test "the first invoice at a new percentage is rounded alone" {
+  expect office_charges([0, 1]) == [0, 0.51]
+  expect office_charges([3, 1]) == [1.52, 0.51]
+  expect office_charges([1, 0, 1]) == [0.51, 0, 0.51]
 }
 
 test "new tiers discount only the new fees, and `billed_before` doesn't count toward them" {

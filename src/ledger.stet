@@ -10,6 +10,7 @@ import ./expenses { Expense }
 import ./fees { Fees }
 import ./increases { IssuedLine }
 import ./lines { Line }
+import ./money { Amount, Percent }
 import ./phases { PhaseBill, PhaseTotal }
 import ./timesheet { DailyTask }
 
@@ -29,7 +30,11 @@ pub data IssuedInvoice {
   phases: List<PhaseTotal>,
   fees: Fees,
   expenses: List<Expense>,
+  office_charge_percent: Percent = 0,
 }
+
+// Without an office charge, a ledger is written just as it was before there was one.
+pub IssuedInvoice is Json { omits_defaults = true }
 
 pub fn Ledger.new(terms: Agreement) -> Ledger {
   claim result.invoices.is_empty()
@@ -54,6 +59,7 @@ internal fn Ledger.record(edit self, bill: Bill, through: time.Date) {
     phases: bill.phases.map(phase => PhaseTotal { id: phase.id, billed: phase.fees.billed }),
     fees: bill.fees,
     expenses: bill.expenses,
+    office_charge_percent: bill.office_charge_percent,
   })
 }
 
@@ -73,6 +79,20 @@ internal fn Ledger.expenses(self) -> List<Expense> {
   claim result == @all_expenses()
 
   @invoices.flat_map(invoice => invoice.expenses)
+}
+
+// Returns the fees that have been billed since the office charge last became `percent`.
+internal fn Ledger.fees_charged_at(self, percent: Percent) -> Amount {
+  var total: Amount = 0
+  for invoice in @invoices {
+    total = if invoice.office_charge_percent == percent {
+      money.add(total, invoice.fees.billed)
+    } else {
+      0
+    }
+  }
+
+  total
 }
 
 pub spec fn Ledger.all_lines(self) -> [IssuedLine] { @invoices.flat_map(invoice => invoice.lines) }
@@ -100,6 +120,7 @@ spec fn IssuedInvoice.is_record_of(self, bill: Bill) -> Bool {
 
   @fees == bill.fees
     and @expenses == bill.expenses
+    and @office_charge_percent == bill.office_charge_percent
     and @phases.size == bill.phases.size
     and (every at, phase in bill.phases {
       @phases[at].id == phase.id and @phases[at].billed == phase.fees.billed

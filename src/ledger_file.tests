@@ -21,6 +21,10 @@ const first_format: [u8] = embed "../test/data/first_format.ledger"
 
 test "a ledger in the first format is read" { expect read(first_format) == ledger_with("Café") }
 
+test "a ledger with no office charge is still written in it" {
+  expect write(ledger_with("Café")) == first_format.utf8_lossy()
+}
+
 test "a ledger reads back as it was, whatever its texts hold" (text: Text) {
   expect read(write(ledger_with(text))) == ledger_with(text)
 }

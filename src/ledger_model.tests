@@ -9,7 +9,7 @@ import ./ledger { Ledger }
 import ./ledger_file
 import ./lines { Unpriced, WriteDown }
 import ./model {
-  ModelBill, ModelLine, added, as_model, model_line, model_totals, slots_of, trail_of,
+  ModelBill, ModelLine, added, as_model, model_line, model_totals, nearest, slots_of, trail_of,
 }
 import ./money { Money }
 import ./samples { march }
@@ -39,11 +39,15 @@ fn Export.write_downs(self) -> List<WriteDown> {
 
 fn Export.covers(self, slot: Slot) -> Bool { @is_through_next_day or not slot.is_next_day }
 
+// The fees since the office charge's percentage last changed, and what they've been charged.
+data Office { hundredths: Int = 0, fees: Int = 0, charged: Int = 0 }
+
 // The model keeps running totals, where the library keeps each invoice.
 data Books {
   tasks: Map<Slot, (Deal, ModelLine)> = Map(),  // The first terms, and the whole line so far.
   expenses: List<Expense> = [],
   phases: [Int; 3] = [0; 3],
+  office: Office = Office {},
   is_through_next_day: Bool = false,
 }
 
@@ -113,7 +117,18 @@ fn Books.issue(take self, deal: Deal, export: Export) -> (ModelBill, Books) fail
     @expense_rows(export.costs.filter(cost => export.covers(cost.slot)).map(cost => cost.expense()))
   if lines.is_empty() and rows.is_empty() { fail :nothing_new }
 
-  bill = model_totals(deal, lines, rows, @phases)
+  var bill = model_totals(deal, lines, rows, @phases)
+  hundredths = deal.office_percent.units
+  if hundredths != @office.hundredths { @office = Office { hundredths } }
+  @office.fees += bill.trail[6]
+
+  // This is the cent that it takes, if any, for the charges to add up to one invoice's.
+  drift = nearest(@office.fees * hundredths, 100_00) - @office.charged - bill.office_charge
+  expect drift.abs() <= 1
+  bill.office_charge += drift
+  bill.due += drift
+  @office.charged += bill.office_charge
+
   for at, stage in Stage.all {
     for phase in bill.phases {
       if (phase.project, phase.name) == (stage.project, stage.phase) {
@@ -207,6 +222,14 @@ test "each invoice matches the model, while the agreement changes" (
   months: Months,
 ) {
   _ = check_months([one.untied(), other.untied()], months)
+}
+
+test "so does each while the office charge stays for a while, goes and comes back" (
+  deal: Deal,
+  months: Months,
+) {
+  charged = deal.untied()
+  _ = check_months([charged, charged, Deal { ..charged, office_percent: 0 }, charged], months)
 }
 
 test "under one agreement, the invoices add up to one invoice for the same records" (

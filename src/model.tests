@@ -39,7 +39,7 @@ fn model_minutes(deal: Deal, recorded: Int) -> Int {
   }
 }
 
-fn nearest(numerator: Int, denominator: Int) -> Int {
+pub fn nearest(numerator: Int, denominator: Int) -> Int {
   (2 * numerator + denominator) / (2 * denominator)
 }
 
@@ -58,7 +58,14 @@ pub data ModelLine {
 }
 
 pub data ModelPhase { project: Text, name: Text, lines: List<ModelLine>, trail: Trail }
-pub data ModelBill { phases: List<ModelPhase>, trail: Trail, expenses: List<Expense>, due: Int }
+
+pub data ModelBill {
+  phases: List<ModelPhase>,
+  trail: Trail,
+  expenses: List<Expense>,
+  office_charge: Int,
+  due: Int,
+}
 
 pub fn added(trails: [Trail]) -> Trail { List.filled_by(7, at => trails.sum(trail => trail[at])) }
 
@@ -130,7 +137,9 @@ pub fn model_totals(
 
   expenses =
     spent.filter(expense => expense.date.day == 2) + spent.filter(expense => expense.date.day == 3)
-  ModelBill { phases, trail, expenses, due: trail[6] + spent.sum(expense => expense.amount.units) }
+  office_charge = nearest(trail[6] * deal.office_percent.units, 100_00)
+  due = trail[6] + spent.sum(expense => expense.amount.units) + office_charge
+  ModelBill { phases, trail, expenses, office_charge, due }
 }
 
 fn model_bill(deal: Deal, times: [Time], write_downs: [WriteDown], costs: [Cost]) -> ModelBill {
@@ -167,6 +176,7 @@ pub fn as_model(bill: Bill) -> ModelBill {
     phases,
     trail: trail_of(bill.fees),
     expenses: bill.expenses,
+    office_charge: bill.office_charge.units,
     due: bill.amount_due.units,
   }
 }

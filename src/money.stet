@@ -71,3 +71,9 @@ pub spec fn share_of(cents: Int, percent: Percent) -> Int {
 pub spec fn is_share(cents: Int, whole: Amount, percent: Percent) -> Bool {
   -50_00 < cents * 100_00 - whole.units * percent.units <= 50_00
 }
+
+// Returns what `more` adds to the share of the amount `before` it. Both shares are rounded before
+// one is taken from the other, so the parts add up to the share of the whole.
+pub fn added_share(before: Amount, more: Amount, percent: Percent) -> Amount fails TooLarge {
+  share(add(before, more), percent) - share(before, percent)
+}
