@@ -19,6 +19,18 @@ test "every kind of record reaches the bill, and each document is the right one"
   expect internal_report(bill) == report.render(bill)
 }
 
+test "a bill gives the office charge as a figure of its own" {
+  bill = price(
+    Agreement { ..read_agreement(terms.utf8_lossy()), office_charge_percent: 3 },
+    read_entries(worked.utf8_lossy()),
+    read_write_downs(waived.utf8_lossy()),
+    read_expenses(spent.utf8_lossy()),
+  )
+
+  expect (bill.fees.billed, bill.expense_total, bill.office_charge, bill.amount_due)
+    == (2647.19, 84.50, 79.42, 2811.11)
+}
+
 test "write-downs and expenses can be left out" {
   bill = price(read_agreement(terms.utf8_lossy()), read_entries(worked.utf8_lossy()))
   expect (bill.fees.reduction(:write_downs), bill.expense_total, bill.amount_due) == (0, 0, 2813.44)

@@ -516,3 +516,60 @@ test "a wrong office charge is refused, as a wrong travel percentage is" with sc
         .replace("travel_percent_billed", "office_charge_percent")
   })
 }
+
+const april_export: [u8] = embed "../example/april.csv"
+
+// The program wrote this for the example's March, before it had an office charge.
+const old_march: [u8] = embed "../test/data/march_before_office_charge.ledger"
+
+// Issues March with an office charge of 3%.
+fn with_charged_march(scene: fn()) {
+  with_example(() => {
+    write_charged("3")
+    write_file("april", april_export)
+    expect printed(first_issue.replace("terms", "charged")).last() == "Amount due 2,811.11"
+    scene()
+  })
+}
+
+const charged_april: List<Text> = [
+  "Total fees 374.06",
+  "Office charge (3.00%) 11.22",
+  "Amount due 385.28",
+]
+
+test "the next month has an office charge too, and March's isn't counted as fees" with scenarios {
+  with_charged_march(() => {
+    report = run_command("report charged april {april}")
+    expect rows_of(report.stdout).has(["Billed fees to date", "3,021.25"])
+    for document in ["invoice", "issue"] {
+      rows = printed("{document} charged april {april}")
+      expect rows.has("Over the cap of 5,000.00, with 5,000.00 billed before -400.00")
+      expect rows.last_items(3) == charged_april
+    }
+
+    write_file("book", old_march)
+    expect run_command("report terms april {april}") == report
+  })
+}
+
+test "an office charge can be added to an old ledger, and reopens nothing" with scenarios {
+  with_example(() => {
+    write_charged("3")
+    write_file("april", april_export)
+    write_file("book", old_march)
+    expect_refusal("{charged_example} {april}", "there's nothing new to bill through 2026-04-30")
+    expect printed("issue charged april {april}").last_items(3) == charged_april
+  })
+}
+
+test "an office charge can be dropped" with scenarios {
+  with_charged_march(() => {
+    expect printed("issue terms april {april}").last_items(2)
+      == ["Total fees 374.06", "Amount due 374.06"]
+  })
+}
+
+test "without an office charge, the ledger is written as it was before" with scenarios {
+  with_march(() => expect read_file_bytes("book") == old_march)
+}
