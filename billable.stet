@@ -87,7 +87,8 @@ pub fn read_ledger(saved: [u8]) -> Ledger fails Malformed { ledger_file.read(sav
 pub fn write_ledger(book: Ledger) -> Text { ledger_file.write(book) }
 
 // Merges the entries by daily task, and then applies the rates, the billing increment, the travel
-// reduction, the write-downs, the phase caps and the volume discount, in that order.
+// reduction, the write-downs, the phase caps and the volume discount, in that order. The office
+// charge is a percentage of the fees that are left.
 pub fn price(
   terms: Agreement,
   entries: [Entry],
@@ -103,6 +104,13 @@ pub fn price(
       and result.is_for(terms)
       and result.lists(spent)
       and not expenses.has_stray(terms, spent)
+  }
+
+  claim if succeeds {
+    result.has_office_charge(terms, 0)
+      and money.is_share(
+        result.office_charge.units, result.fees.billed, terms.office_charge_percent,
+      )
   }
 
   claim if succeeds { result.is_consistent() }

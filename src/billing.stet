@@ -47,6 +47,7 @@ pub fn price(
   claim if succeeds { account_for(result.phases, entries, write_downs) }
   claim if succeeds { result.is_for(terms) and result.lists(spent) }
   claim if succeeds { keep_to_caps(result.phases, terms, []) }
+  claim if succeeds { result.has_office_charge(terms, 0) }
 
   claim never panics
 
@@ -140,6 +141,7 @@ pub fn total_up(
   }
 
   claim if succeeds { result.is_for(terms) and result.lists(spent) }
+  claim if succeeds { result.has_office_charge(terms, charged_on.units) }
   claim if succeeds and (every phase in old by_phase { phase.is_consistent() }) {
     result.is_consistent()
   }
@@ -198,6 +200,20 @@ pub spec fn Bill.adds_up(self, terms: Agreement, spent: [Expense], earlier: [Pha
       step is :volume or @fees.reduction(step) == @phases.sum(phase => phase.fees.reduction(step))
     }
     and @amount_due == @fees.billed + spent.sum(expense => expense.amount) + @office_charge
+}
+
+// The charge is what the billed fees add to the agreed share of the cents that were `charged_on`
+// before. Whatever those were, the client never pays a cent over the percentage of this bill's
+// fees, or more than the fees again, and the firm never loses a cent.
+pub spec fn Bill.has_office_charge(self, terms: Agreement, charged_on: Int) -> Bool {
+  percent = terms.office_charge_percent
+
+  @office_charge_percent == percent
+    and @office_charge.units
+      == money.share_of(charged_on + @fees.billed.units, percent)
+        - money.share_of(charged_on, percent)
+    and money.is_near_share(@office_charge.units, @fees.billed, percent)
+    and @office_charge <= @fees.billed
 }
 
 // Each total can be worked out from its parts. An invoice needs no more than this to add up.

@@ -200,8 +200,8 @@ spec fn has_each_phase(terms: Agreement, issued: [IssuedLine]) -> Bool {
   every line in issued { terms.phase(line.work.project, line.terms.phase) is not none }
 }
 
-// The bill is for just what these records add to the ledger, with its caps and its volume discount
-// running on from the ledger's.
+// The bill is for just what these records add to the ledger, with its caps, its volume discount and
+// the rounding of its office charge running on from the ledger's.
 pub spec fn bills_increases(
   bill: Bill,
   book: Ledger,
@@ -214,6 +214,10 @@ pub spec fn bills_increases(
     and has_next_lines(bill.phases, book.all_lines(), terms, entries, write_downs)
     and run_on_from(bill.phases, book.all_phases(), terms)
     and bill.adds_up(terms, bill.expenses, book.all_phases())
+    and bill.has_office_charge(
+      terms,
+      ledger.cents_charged_at(book.invoices, terms.office_charge_percent),
+    )
     and bill.is_consistent()
     and every id: ExpenseId {
       expenses.cents_on(bill.expenses, id) == increases.added_cents(book.all_expenses(), spent, id)

@@ -83,8 +83,12 @@ internal fn Ledger.expenses(self) -> List<Expense> {
 
 // Returns the fees that have been billed since the office charge last became `percent`.
 internal fn Ledger.fees_charged_at(self, percent: Percent) -> Amount {
+  claim if succeeds { result.units == cents_charged_at(@invoices, percent) }
+
   var total: Amount = 0
-  for invoice in @invoices {
+  for at, invoice in @invoices {
+    invariant total.units == cents_charged_at(@invoices[..at], percent)
+
     total = if invoice.office_charge_percent == percent {
       money.add(total, invoice.fees.billed)
     } else {
@@ -103,6 +107,13 @@ pub spec fn Ledger.all_phases(self) -> [PhaseTotal] {
 
 pub spec fn Ledger.all_expenses(self) -> [Expense] {
   @invoices.flat_map(invoice => invoice.expenses)
+}
+
+// The fees of the latest invoices, back to the last that had another percentage.
+pub spec fn cents_charged_at(invoices: [IssuedInvoice], percent: Percent) -> Int {
+  last = invoices.last() else return 0
+  if last.office_charge_percent != percent { return 0 }
+  cents_charged_at(invoices[..invoices.size - 1], percent) + last.fees.billed.units
 }
 
 // The ledger is the earlier one with one more invoice, which has just what the bill does.

@@ -64,6 +64,21 @@ pub fn share(whole: Amount, percent: Percent) -> Amount {
   whole.mul_div(percent.units, 100_00, :half_up) else never
 }
 
+// Returns what `more` adds to the share of the amount `before` it. Both shares are rounded before
+// one is taken from the other, so the parts add up to the share of the whole.
+pub fn added_share(before: Amount, more: Amount, percent: Percent) -> Amount fails TooLarge {
+  claim fails == (before.units + more.units > Int.max_value())
+  claim if succeeds {
+    result.units == share_of(before.units + more.units, percent) - share_of(before.units, percent)
+  }
+
+  claim if succeeds {
+    result <= more and is_near_share(result.units, more, percent)
+  }
+
+  share(add(before, more), percent) - share(before, percent)
+}
+
 pub spec fn share_of(cents: Int, percent: Percent) -> Int {
   (cents * percent.units + 50_00) / 100_00
 }
@@ -72,8 +87,7 @@ pub spec fn is_share(cents: Int, whole: Amount, percent: Percent) -> Bool {
   -50_00 < cents * 100_00 - whole.units * percent.units <= 50_00
 }
 
-// Returns what `more` adds to the share of the amount `before` it. Both shares are rounded before
-// one is taken from the other, so the parts add up to the share of the whole.
-pub fn added_share(before: Amount, more: Amount, percent: Percent) -> Amount fails TooLarge {
-  share(add(before, more), percent) - share(before, percent)
+// It's less than a cent from the exact share.
+pub spec fn is_near_share(cents: Int, whole: Amount, percent: Percent) -> Bool {
+  -100_00 < cents * 100_00 - whole.units * percent.units < 100_00
 }
