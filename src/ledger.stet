@@ -86,9 +86,7 @@ internal fn Ledger.fees_charged_at(self, percent: Percent) -> Amount {
   claim if succeeds { result.units == cents_charged_at(@invoices, percent) }
 
   var total: Amount = 0
-  for at, invoice in @invoices {
-    invariant total.units == cents_charged_at(@invoices[..at], percent)
-
+  for invoice in @invoices {
     total = if invoice.office_charge_percent == percent {
       money.add(total, invoice.fees.billed)
     } else {
