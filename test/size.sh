@@ -36,6 +36,11 @@ grep -Eq '^Amount due +19,960,000\.00$' invoice
 grep -Eq '^Original fees, at standard rates +25,200,000\.00$' report
 grep -Eq '^  Phase caps +200,000\.00  given away$' report
 
+# An office charge of 2.5% adds 499,000.
+sed 's/"rates"/"office_charge_percent": 2.5, "rates"/' agreement.json > charged.json
+"$PROGRAM" invoice charged.json time.csv > invoice
+grep -Eq '^Amount due +20,459,000\.00$' invoice
+
 # An invoice that couldn't be written mustn't look like a success.
 if [ -c /dev/full ]; then
   code=0
