@@ -49,6 +49,7 @@ With a ledger:
 - The report marks late lines too. It's always a preview, but its heading doesn't say "Draft".
 - A record that waits, or that's unchanged, needn't name a person, project or task of the agreement. Its file still has to be well formed.
 - A phase counts as billed once an invoice has listed it, even for 0.00.
+- A ledger records each invoice's office charge percentage, unless it's 0. Once it has one, a program from before the office charge refuses it.
 - A ledger has a checksum, so one that's been edited is refused as malformed.
 - `issue` tries writing the ledger, then prints, and then records. If that last step fails, it exits with 3 and says not to send the invoice.
 - Two runs of `issue` on one ledger take turns. If two use `--first` at once, both may print, but only one records its invoice and exits with 0.
