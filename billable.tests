@@ -82,3 +82,12 @@ test "a month is billed in two parts, with the ledger kept as text between them"
   expect client_invoice(two.bill).starts_with("Invoice 2 for")
   expect draft_invoice(two.bill) == client_invoice(two.bill).replace("Invoice 2", "Draft invoice 2")
 }
+
+test "an expense that's built in code is billed once, whichever line break it has" {
+  agreed = read_agreement(terms.utf8_lossy())
+  hotel = Expense { ..read_expenses(spent.utf8_lossy())[0], description: "Hotel\r\nTwo nights" }
+  saved = write_ledger(issue(Ledger(agreed), hotel.date, agreed, [], spent: [hotel]).ledger)
+  again = [Expense { ..hotel, description: each("Hotel\r\nTwo nights", "Hotel\nTwo nights") }]
+  book = read_ledger(saved)
+  expect issue(book, hotel.date, agreed, [], spent: again) fails Unissued.nothing_new(_)
+}

@@ -573,3 +573,59 @@ test "an office charge can be dropped" with scenarios {
 test "without an office charge, the ledger is written as it was before" with scenarios {
   with_march(() => expect read_file_bytes("book") == old_march)
 }
+
+const expenses_header = "date,project,description,amount"
+const hotel = "{expenses_header}\n2026-03-02,Atlas,\"Hotel\nTwo nights\",300\n"
+const first_hotel = "terms time --expenses spent --ledger book --first --through 2026-03-31"
+const april_hotel = "terms time --expenses spent {april}"
+
+// The program wrote these when it matched descriptions byte for byte. The first has the hotel with
+// LF, and the second has it again with CRLF.
+const hotel_billed_once: [u8] = embed "../test/data/hotel_billed_once.ledger"
+const hotel_billed_twice: [u8] = embed "../test/data/hotel_billed_twice.ledger"
+
+test "an expense isn't billed again when its line break changes" with scenarios {
+  is_old_ledger = each(false, true)
+  with_example(() => {
+    write_file("spent", hotel)
+    expect printed("issue {first_hotel}").last() == "Amount due 3,113.44"
+    if is_old_ledger { write_file("book", hotel_billed_once) }
+
+    for same in [hotel.replace("\n", "\r\n"), hotel.replace("Hotel\n", "Hotel ")] {
+      write_file("spent", same)
+      expect_refusal(april_hotel, "there's nothing new to bill through 2026-04-30")
+    }
+
+    write_file("spent", hotel.replace("\n", "\r\n").replace("300", "350"))
+    expect printed("invoice {april_hotel}").last() == "Amount due 50.00"
+    write_file("spent", hotel.replace("Hotel\nTwo", "hotel two"))
+    expect printed("invoice {april_hotel}").last() == "Amount due 300.00"
+  })
+}
+
+test "nor when its accent is encoded another way" with scenarios {
+  (first, second) = each(("Caf\u{e9}", "Cafe\u{301}"), ("Cafe\u{301}", "Caf\u{e9}"))
+  with_march(() => {
+    write_file("spent", "{expenses_header}\n2026-03-02,Atlas,{first},12\n")
+    expect printed("issue terms time --expenses spent {april}").last() == "Amount due 12.00"
+    change("spent", first, second)
+    expect_refusal(
+      "terms time --expenses spent --ledger book --through 2026-05-31",
+      "there's nothing new to bill through 2026-05-31",
+    )
+  })
+}
+
+test "a ledger that billed an expense twice counts both as issued" with scenarios {
+  with_example(() => {
+    write_file("book", hotel_billed_twice)
+    write_file("spent", hotel)
+    expect_refusal(
+      april_hotel,
+      `"Hotel Two nights" on 2026-03-02, Atlas: the expenses come to 300.00, which is less than the 600.00 already issued`,
+    )
+
+    change("spent", "300", "650")
+    expect printed("issue {april_hotel}").last() == "Amount due 50.00"
+  })
+}
