@@ -2,6 +2,7 @@ import ./agreement { Phase, Task }
 import ./money { Amount, Percent, TooLarge }
 import ./rates { Rate }
 import ./samples { entry, march, plain_agreement, write_down }
+import ./spellings { Piece, Spelled, text_of }
 import ./timesheet { Increment }
 import ./volume { Tier }
 
@@ -173,4 +174,40 @@ test "late time gives the same invoice and ledger, however it's split" (pieces: 
   whole = [entry("Ann", "design", split.sum(piece => piece.minutes))]
   expect issue(first(terms), march(20), terms, split)
     == issue(first(terms), march(20), terms, whole)
+}
+
+type Naming = description | project
+
+// Issues a fare that has one text, and returns what's due when it's given again with another.
+fn due_again(naming: Naming, before: Str, after: Str) -> Amount {
+  var terms = plain_agreement()
+  for name in [before, after] { terms.projects[name] = terms.projects["Atlas"] }
+  (issued, given) = match naming {
+    :description =>
+      (Expense { ..fare(2), description: before }, Expense { ..fare(2), description: after })
+    :project => (fare(2, before), fare(2, after))
+  }
+
+  book = issue(Ledger(terms), march(10), terms, [], spent: [issued]).ledger
+  issue(book, march(10), terms, [], spent: [given]).bill.amount_due catch Unissued.nothing_new(_) {
+    0
+  }
+}
+
+test "an expense is billed once, however its text is encoded each time" (
+  naming: Naming,
+  pieces: List<(Spelled, u8)>,
+) {
+  before = pieces.map(((spelled, _)) => spelled)
+  after = pieces.map(((spelled, choice)) => Spelled { ..spelled, choice })
+  expect due_again(naming, text_of(before), text_of(after)) == 0
+}
+
+test "any other difference in its text makes a new expense" {
+  (naming, one, other) = (each(Naming.all), each(Piece.all), each(Piece.all))
+  for before in one.spellings() {
+    for after in other.spellings() {
+      expect due_again(naming, "Train{before}", "Train{after}") == if one == other { 0 } else { 80 }
+    }
+  }
 }
