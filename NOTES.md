@@ -16,6 +16,7 @@ Each holds on every invoice, and across a ledger.
 8. Under an unchanged agreement, the issued invoices add up to one invoice for the same records, to the cent: original fees, each reduction and the amount due.
 9. A failed or interrupted `issue` never leaves the ledger half changed, or records an invoice that wasn't printed.
 10. The invoice's rows add up to the amount due, with the office charge counted once.
+11. No expense is billed twice because its line endings or the encoding of its accents changed.
 
 ## Other rules
 - The most specific rate is the one that names the most. A role, a task and a project count one each, and a person counts two, since naming a person also settles the role. So Ann's rate beats the partners' rate and a project's rate, but ties with "partners on Atlas", and loses to "partners' interviews on Atlas".
@@ -23,7 +24,7 @@ Each holds on every invoice, and across a ledger.
 - The negotiated rates and the rounding can each add to the bill, and are then negative reductions.
 - A write-down comes before the cap, so in a phase that's over its cap the client sees a "Courtesy reduction" and may pay no less.
 - Entries merge when their date, person, project and task are all the same. A person has one role and a task has one phase, both from the agreement, so nothing else can keep two entries apart.
-- Names are matched exactly, apart from spaces around a CSV cell. A person, project or task that the agreement doesn't list is refused, as is an expense for an unlisted project.
+- Names are matched with the agreement's exactly, apart from spaces and tabs around a CSV cell. A person, project or task that the agreement doesn't list is refused, as is an expense for an unlisted project.
 - An agreement is refused if it has an unknown field, a rate that names what it doesn't have (such as a person in another's role, or a task on another project), a task in a phase that its project lacks, or two volume discounts with one threshold.
 - A tie is an error only if some entry's rate depends on it.
 - Money has two decimal places in any currency, and input with part of a cent is refused. Each line's fee, each travel share and the volume discount are rounded to the nearest cent, with half a cent going up. With `nearest`, half an increment goes up too.
@@ -45,6 +46,9 @@ With a ledger:
 - The office charge is at today's percentage, on late lines too. Adding or changing it reopens no invoice.
 - While that percentage stays the same, its rounding runs on: an invoice charges the rounded percentage of all the fees since it last changed, less what's been charged on them. The first invoice at a new percentage is rounded alone. A change to any other term doesn't start it afresh, since a ledger doesn't keep the agreement.
 - For a late line, the report lists what each write-down adds to those that were issued with the same reason. If reasons were reworded, the increase goes to the earliest such rows.
+- An expense's project is matched with the ledger's as its description is, or rule 11 could break. A daily task's names and a write-down's reason are matched exactly.
+- A line break at either end of a CSV cell isn't trimmed, so it counts as a space that "Hotel" alone doesn't have.
+- A refusal of a lower expense names it as it's matched: on one line, with its accents composed.
 - Expenses that the ledger doesn't have are listed row by row, even if they look the same. One that grew is listed where its first row is.
 - The report marks late lines too. It's always a preview, but its heading doesn't say "Draft".
 - A record that waits, or that's unchanged, needn't name a person, project or task of the agreement. Its file still has to be well formed.

@@ -4,11 +4,13 @@ import csv
 import time
 import ./agreement { Agreement }
 import ./money { Amount }
+import ./wording
 
 pub data Expense { date: time.Date, project: Text, description: Text, amount: Amount }
 pub Expense is csv.Csv
 
-// A ledger treats the expenses that share these as one, and goes by their total.
+// A ledger treats the expenses that share these as one, and goes by their total. The texts are
+// each a `wording.key`. A ledger saves its expenses as they were given, and never an id.
 pub data ExpenseId { date: time.Date, project: Text, description: Text }
 
 pub ExpenseId is Shown {
@@ -18,7 +20,7 @@ pub ExpenseId is Shown {
 pub fn Expense.id(self) -> ExpenseId {
   claim every id: ExpenseId { @has_id(id) == (result == id) }
 
-  ExpenseId { date: @date, project: @project, description: @description }
+  ExpenseId { date: @date, project: wording.key(@project), description: wording.key(@description) }
 }
 
 pub data UnknownProject { expense: Expense }
@@ -46,7 +48,9 @@ pub spec fn has_stray(terms: Agreement, spent: [Expense]) -> Bool {
 }
 
 pub spec fn Expense.has_id(self, id: ExpenseId) -> Bool {
-  @date == id.date and @project == id.project and @description == id.description
+  @date == id.date
+    and wording.key(@project) == id.project
+    and wording.key(@description) == id.description
 }
 
 pub spec fn has_any(spent: [Expense], id: ExpenseId) -> Bool {
