@@ -629,3 +629,30 @@ test "a ledger that billed an expense twice counts both as issued" with scenario
     expect printed("issue {april_hotel}").last() == "Amount due 50.00"
   })
 }
+
+test "an amount that a comma may have cut short is refused" with scenarios {
+  (option, text) = each(
+    ("--expenses", "{expenses_header},note\n2026-03-02,Atlas,Hotel,1,250.00"),
+    ("--expenses", "{expenses_header},note\n2026-03-02,Atlas,Hotel,12,500"),
+    ("--expenses", "{expenses_header},\n2026-03-02,Atlas,Hotel,1,250.00"),
+    (
+      "--write-downs",
+      "date,person,project,task,amount,reason\n2026-03-03,Bo,Atlas,modeling,1,250.00",
+    ),
+  )
+  with_example(() => {
+    write_file("cut", text)
+    expect_refusal(
+      "terms time {option} cut --ledger book --first --through 2026-03-31",
+      "cut: amount: may have been cut short by a comma, on line 2. Write the amount with a decimal point and no comma",
+    )
+  })
+}
+
+test "any other amount may have a number in the next cell" with scenarios {
+  (cells, billed) = each(("12.00,500", "12.00"), ("300,10442", "300.00"), ("1250,250", "1,250.00"))
+  with_example(() => {
+    write_file("spent", "{expenses_header},note\n2026-03-02,Atlas,Hotel,{cells}")
+    expect printed("invoice terms time --expenses spent").has("Total expenses {billed}")
+  })
+}
