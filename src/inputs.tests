@@ -132,3 +132,67 @@ test "a negative amount, or part of a cent, is refused in a record too" {
     "date,project,description,amount\n2026-03-02,Atlas,Train,{amount}"
   ) fails Malformed { .. }
 }
+
+type Record = expense | write_down
+
+// Reads a row that has `cells` from its amount onward, and returns the amount. The file has just
+// enough spare columns for them, and the rest of the record comes before or after.
+fn amount_in(record: Record, cells: Str, is_amount_first: Bool) -> Amount fails Malformed {
+  columns = " amount {",".repeat(cells.count(","))}"
+  (names, rest) = match record {
+    :expense => ("date,project,description", "2026-03-02,Atlas,Hotel")
+    :write_down => ("date,person,project,task,reason", "2026-03-02,Bo,Atlas,build,late")
+  }
+
+  text = if is_amount_first {
+    "\u{feff}{columns},{names}\n{cells},{rest}"
+  } else {
+    "{names},{columns}\r\n{rest},{cells}\r\n"
+  }
+
+  if record is :expense { read_expenses(text)[0].amount } else { read_write_downs(text)[0].amount }
+}
+
+test "an amount with its thousands marked is never read as another amount" (
+  record: Record,
+  thousands: u32,
+  cents: u32,
+  has_point: Bool,
+  is_padded: Bool,
+  is_amount_first: Bool,
+) {
+  whole = (Int(thousands) + 1) * 1000 + cents / 100 % 1000
+  typed = "{whole.with_commas()}{if has_point { ".{(cents % 100).zero_pad(2)}" } else { "" }}"
+  cells = if is_padded { " {typed.replace(",", " ,\t")} " } else { typed }
+  expect amount_in(record, cells, is_amount_first) fails Malformed { .. }
+}
+
+test "an amount is refused only if it and the next cell could be one number" {
+  (record, is_amount_first) = (each(Record.all), each(false, true))
+  (starts, others) = (["0", "1", "12", "007", "999"], ["1000", "0001", "1.", "1.0", "12.00", "+1"])
+  groups = ["000", "250", "250.0", "250.00", "250.125"]
+  notes = ["", "25", "2500", "25.00", "2500.00", "250.", "250.0.0", "250 km", "-25", "2e5", "٢٥٠"]
+  for amount in starts[..] + others {
+    for next in groups[..] + notes {
+      cells = "{amount},{next}"
+      if starts.has(amount) and groups.has(next) {
+        expect amount_in(record, cells, is_amount_first) fails Malformed { .. }
+      } else {
+        expect amount_in(record, cells, is_amount_first) == amount_in(record, amount, false)
+      }
+    }
+  }
+}
+
+test "a cut amount is refused on the line where its row starts, whatever column is next" {
+  text = "date,project,amount,description\n\n,,,\n2026-03-02,Atlas,5,\"A\nB\"\n2026-03-02,Atlas,5,\"101\""
+  expect read_expenses(text) fails Malformed {
+    message: "amount: may have been cut short by a comma, on line 6. Write the amount with a decimal point and no comma",
+  }
+}
+
+test "minutes may have three digits in the next cell" {
+  expect read_entries(
+    "date,person,project,task,minutes,amount,note\n2026-03-02,Ann,Atlas,design,1,250,500"
+  ) == [entry("Ann", "design", 1)]
+}
