@@ -1,7 +1,7 @@
 // The command that drives the library. This is the only module that reads or prints.
 
 import cli
-import file_changes
+import file_changes { Snapshot }
 import io
 import system
 import time
@@ -31,6 +31,12 @@ Options is cli.Cli {
 // An invoice is recorded only once it has been printed, and a preview changes nothing.
 claim before record(_, _, _) { io.write_stdout returned _ }
 claim never uses files except [files.read, lock_latest, rehearse_save, record]
+
+// A ledger is replaced only on condition that it still has what was read before printing.
+claim before io.read(_, _) { io.write_stdout never called }
+claim before Snapshot.replace_if_unchanged(expected, _, _, _) {
+  any io.read(_, _) returned contents { expected.bytes == contents }
+}
 
 data Failure { exit_code: u8, message: Text }
 
@@ -149,6 +155,8 @@ fn rehearse_save(path: Path, saved: Str) fails io.Error {
 }
 
 fn record(path: Path, saved: Str, is_first: Bool) fails io.Error {
+  claim never uses files except [io.save_new, Snapshot.replace_if_unchanged]
+
   if is_first { io.save_new(path, saved) } else { io.save(path, saved) }
 }
 

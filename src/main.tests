@@ -1,4 +1,5 @@
 // These tests run the real main on a simulated machine.
+import sim
 import tasks
 import ./reading { rows_of }
 import server/scenarios {
@@ -654,5 +655,55 @@ test "any other amount may have a number in the next cell" with scenarios {
   with_example(() => {
     write_file("spent", "{expenses_header},note\n2026-03-02,Atlas,Hotel,{cells}")
     expect printed("invoice terms time --expenses spent").has("Total expenses {billed}")
+  })
+}
+
+type Meddling = replaced | same_size | emptied | removed
+
+// Changes the ledger as another program might, without taking its lock. Returns what's left.
+fn meddle(how: Meddling) -> List<u8>? {
+  match how {
+    :replaced => write_file("book", another_clients)
+    :same_size => change("book", "Acme", "Apex")
+    :emptied => write_file("book", "")
+    :removed => main_host().edit_disk(disk => _ = disk.files.swap_remove("book"))
+  }
+
+  read_file_bytes("book")
+}
+
+const another_clients: [u8] = embed "../test/data/first_format.ledger"
+
+test "whenever another program changes the ledger, it's kept unless the new one is already written"
+    with scenarios {
+  (how, operation) = (each(Meddling.all), each(1..=40))
+  with_march(() => {
+    command = "issue terms more {april}"
+    expect run_command(command).exit_code == 0
+    issued = read_file_bytes("book")
+    write_file("book", old_march)
+
+    process = start_command(command)
+    (exit_code, meddled) = sim.pause_at_file_operation(
+      operation,
+      1m,
+      () => process.wait_for_exit(1m),
+      _ => {
+        is_written =
+          main_host().edit_disk(disk => disk.files.any((_, contents) => contents == issued))
+        (is_written and not process.stdout().is_empty(), meddle(how))
+      },
+    )
+
+    if operation == 40 { expect meddled is none }  // So no operation was left out.
+    (is_last_step, left) = meddled else return
+    if is_last_step and exit_code == 0 { return }  // README.md gives this moment.
+
+    expect read_file_bytes("book") == left
+    if process.stdout().is_empty() {
+      expect exit_code == if how is :removed { 2 } else { 1 }
+    } else {
+      expect exit_code == 3 and process.stderr().contains("Don't send this invoice")
+    }
   })
 }
