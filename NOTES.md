@@ -17,6 +17,7 @@ Each holds on every invoice, and across a ledger.
 9. A failed or interrupted `issue` never leaves the ledger half changed, or records an invoice that wasn't printed.
 10. The invoice's rows add up to the amount due, with the office charge counted once.
 11. No expense is billed twice because its line endings or the encoding of its accents changed.
+12. `issue` doesn't overwrite a ledger that changed while it was printing.
 
 ## Other rules
 - The most specific rate is the one that names the most. A role, a task and a project count one each, and a person counts two, since naming a person also settles the role. So Ann's rate beats the partners' rate and a project's rate, but ties with "partners on Atlas", and loses to "partners' interviews on Atlas".
@@ -56,4 +57,5 @@ With a ledger:
 - A ledger records each invoice's office charge percentage, unless it's 0. Once it has one, a program from before the office charge refuses it.
 - A ledger has a checksum, so one that's been edited is refused as malformed.
 - `issue` tries writing the ledger, then prints, and then records. If that last step fails, it exits with 3 and says not to send the invoice.
+- A ledger has changed if its bytes have, or if it's gone. One that's replaced by an exact copy while `issue` prints gets the invoice.
 - Two runs of `issue` on one ledger take turns. If two use `--first` at once, both may print, but only one records its invoice and exits with 0.

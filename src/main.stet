@@ -34,6 +34,7 @@ claim never uses files except [files.read, lock_latest, rehearse_save, record]
 
 // A ledger is replaced only on condition that it still has what was read before printing.
 claim before io.read(_, _) { io.write_stdout never called }
+
 claim before Snapshot.replace_if_unchanged(expected, _, _, _) {
   any io.read(_, _) returned contents { expected.bytes == contents }
 }
@@ -76,8 +77,8 @@ fn price(options: Options) -> Bill fails Failure {
   }
 }
 
-// Returns none if --first starts the ledger.
-fn load_ledger(file: cli.File, is_first: Bool) -> Ledger? fails Failure {
+// Returns the ledger's contents, or none if --first starts it.
+fn read_saved(file: cli.File, is_first: Bool) -> List<u8>? fails Failure {
   if is_first {
     is_taken = io.exists(file.path()) catch e { fail file_failure(unreadable, file, e) }
     if not is_taken { return none }
@@ -87,18 +88,23 @@ fn load_ledger(file: cli.File, is_first: Bool) -> Ledger? fails Failure {
     }
   }
 
-  saved = io.read(file.path()) catch e { fail file_failure(unreadable, file, e) }
-  billable.read_ledger(saved) catch e {
+  io.read(file.path()) catch e { fail file_failure(unreadable, file, e) }
+}
+
+fn next_invoice(options: Options, file: cli.File, saved: [u8]?, through: time.Date) -> Issued
+    fails Failure {
+  book = saved.map(contents => billable.read_ledger(contents)) catch e {
     fail Failure { exit_code: refused, message: "{file}: {e}" }
+  }
+
+  Inputs { terms, entries, write_downs, spent } = load_inputs(options)
+  billable.issue(book else Ledger(terms), through, terms, entries, write_downs, spent) catch e {
+    fail Failure { exit_code: refused, message: "{e}" }
   }
 }
 
-fn next_invoice(options: Options, file: cli.File, through: time.Date) -> Issued fails Failure {
-  saved = load_ledger(file, options.first)
-  Inputs { terms, entries, write_downs, spent } = load_inputs(options)
-  billable.issue(saved else Ledger(terms), through, terms, entries, write_downs, spent) catch e {
-    fail Failure { exit_code: refused, message: "{e}" }
-  }
+fn preview(options: Options, file: cli.File, through: time.Date) -> Bill fails Failure {
+  next_invoice(options, file, read_saved(file, options.first), through).bill
 }
 
 fn print(document: Str) fails Failure {
@@ -110,11 +116,12 @@ fn print(document: Str) fails Failure {
 // The invoice is recorded last, so that the ledger never has one that wasn't printed.
 fn issue(options: Options, file: cli.File, through: time.Date) fails Failure {
   _turn = wait_for_turn(file, options.first)
-  next = next_invoice(options, file, through)
+  previous = read_saved(file, options.first)
+  next = next_invoice(options, file, previous, through)
   saved = billable.write_ledger(next.ledger)
   rehearse_save(file.path(), saved) catch e { fail file_failure(unwritten, file, e) }
   print(billable.client_invoice(next.bill))
-  record(file.path(), saved, options.first) catch e {
+  record(file.path(), saved, previous) catch e {
     fail Failure {
       exit_code: unwritten,
       message: "{file}: {e.reason}. Don't send this invoice, as it may not have been recorded",
@@ -154,10 +161,16 @@ fn rehearse_save(path: Path, saved: Str) fails io.Error {
   }) catch Rehearsed {} {}
 }
 
-fn record(path: Path, saved: Str, is_first: Bool) fails io.Error {
+// The lock only holds off other runs of `issue`, and printing can take any time. So this fails
+// unless the path still leads to the `previous` contents, or for a first invoice, to nothing.
+fn record(path: Path, saved: Str, take previous: List<u8>?) fails io.Error {
   claim never uses files except [io.save_new, Snapshot.replace_if_unchanged]
 
-  if is_first { io.save_new(path, saved) } else { io.save(path, saved) }
+  if previous is none {
+    io.save_new(path, saved)
+  } else {
+    Snapshot { bytes: previous }.replace_if_unchanged(path, saved)
+  }
 }
 
 fn run(options: Options) fails Failure {
@@ -177,8 +190,8 @@ fn run(options: Options) fails Failure {
   }
 
   match options.document {
-    :invoice => print(billable.draft_invoice(next_invoice(options, file, through).bill))
-    :report => print(billable.internal_report(next_invoice(options, file, through).bill))
+    :invoice => print(billable.draft_invoice(preview(options, file, through)))
+    :report => print(billable.internal_report(preview(options, file, through)))
     :issue => issue(options, file, through)
   }
 }
