@@ -707,3 +707,35 @@ test "whenever another program changes the ledger, it's kept unless the new one 
     }
   })
 }
+
+test "the report lists a write-down and an expense that wait, and the invoice doesn't"
+    with scenarios {
+  options = "--ledger book --first --through 2026-03-31"
+  with_example(() => {
+    without = run_command("invoice terms time --expenses spent {options}")
+    expect without.stdout.ends_with(" 2,897.94\n")
+
+    change("waived", "2026-03-03", "2062-03-03")
+    write_file("spent", "{spent.utf8_lossy()}2062-04-02,Atlas,Flight,900\n")
+    expect run_command("invoice {example} {options}") == without
+    expect run_command("report {example} {options}").stdout.contains("""
+      Time left waiting  0:00
+
+      Write-downs left waiting
+        2062-03-03  Bo, Atlas / modeling  175.00
+
+      Expenses left waiting
+        2062-04-02  Atlas: Flight  900.00
+
+      Original fees to date
+      """)
+  })
+}
+
+test "a report has no heading for a list with nothing waiting" with scenarios {
+  with_march(() => {
+    write_file("april", april_export)
+    expect printed("report terms april {april}").filter(row => row.contains("left waiting"))
+      == ["Time left waiting 1:00"]
+  })
+}
