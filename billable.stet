@@ -140,6 +140,7 @@ pub fn issue(
     issuing.follows_on(old book, through, terms)
       and result.ledger.extends(old book, result.bill, through)
       and result.stands_after(old book, through, entries)
+      and issuing.lists_waiting(result.bill, through, write_downs, spent)
   }
 
   claim if succeeds {

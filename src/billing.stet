@@ -31,6 +31,8 @@ pub data Period {
   through: time.Date,
   previous: time.Date?,  // The previous invoice's `through`.
   waiting_minutes: Minutes,
+  waiting_write_downs: List<WriteDown> = [],
+  waiting_expenses: List<Expense> = [],
   fees_to_date: Fees,  // These include this bill's.
 }
 

@@ -143,8 +143,8 @@ spec fn charged(rows: [Row]) -> Int {
 }
 
 // The two bills agree on all that a client may see. This leaves out the original fees, what the
-// rates and the increments gave away, the recorded minutes, the write-downs themselves, the time
-// that's waiting and the fees to date.
+// rates and the increments gave away, the recorded minutes, the write-downs themselves, the records
+// that are waiting and the fees to date.
 pub spec fn look_alike(a: Bill, b: Bill) -> Bool {
   a.client == b.client
     and a.currency == b.currency

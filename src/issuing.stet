@@ -59,6 +59,7 @@ pub fn issue(
   }
 
   claim if succeeds { result.stands_after(old book, through, entries) }
+  claim if succeeds { lists_waiting(result.bill, through, write_downs, spent) }
   claim if succeeds {
     holds_each_once(result.ledger, old book, through, entries, spent)
   }
@@ -194,6 +195,17 @@ pub spec fn Issued.stands_after(
     and every step: Step {
       period.fees_to_date.reduction(step) == all.sum(invoice => invoice.fees.reduction(step))
     }
+}
+
+// Each write-down and expense that's too late for this bill is listed once as waiting, by date.
+pub spec fn lists_waiting(bill: Bill, through: time.Date, write_downs: [WriteDown], spent: [Expense]) -> Bool {
+  period = bill.period else return false
+  (waived, owed) = (period.waiting_write_downs, period.waiting_expenses)
+
+  is_permutation(waived, write_downs.filter(write_down => write_down.work.date > through))
+    and (every at in 1..waived.size { waived[at - 1].work.date <= waived[at].work.date })
+    and is_permutation(owed, spent.filter(expense => expense.date > through))
+    and every at in 1..owed.size { owed[at - 1].date <= owed[at].date }
 }
 
 spec fn has_each_phase(terms: Agreement, issued: [IssuedLine]) -> Bool {

@@ -1,9 +1,13 @@
 import ./agreement { Agreement, Phase }
 import ./billing
 import ./deals { Cost, Deal, Time }
+import ./issuing
+import ./ledger { Ledger }
+import ./lines { WriteDown }
+import ./money { Money }
 import ./rates { Rate }
 import ./reading { figure, hours, rows_of }
-import ./samples { entry, full_bill, plain_agreement, second_bill }
+import ./samples { entry, full_bill, march, plain_agreement, second_bill }
 import ./timesheet { Increment }
 
 test "a report shows what each step gave away, and where" {
@@ -197,4 +201,42 @@ test "a ledger's report adds what's waiting, and the fees to date" {
     "  Volume discount to date                  10.00  given away",
     "Billed fees to date                       490.00",
   ]
+}
+
+test "every write-down and expense that waits is listed, by date and then as given" (
+  times: List<Time>,
+  costs: List<Cost>,
+) {
+  write_downs = times.map(time => WriteDown {
+    work: time.slot.work(),
+    amount: Money.units(time.minutes),
+    reason: "slow",
+  })
+
+  spent = costs.map(cost => cost.expense())
+  var waived: Rows = [["Write-downs left waiting"]], owed: Rows = [["Expenses left waiting"]]
+  for date in [march(2), march(3)] {
+    for write_down in write_downs.filter(write_down => write_down.work.date == date) {
+      work = write_down.work
+      waived.push([
+        "{date}",
+        "{work.person}, {work.project} / {work.task}",
+        figure(write_down.amount),
+      ])
+    }
+
+    for expense in spent.filter(expense => expense.date == date) {
+      owed.push(["{date}", "{expense.project}: {expense.description}", figure(expense.amount)])
+    }
+  }
+
+  terms = plain_agreement()
+  worked = [entry("Ann", "design", 60, day: 1)]
+  plain = rows_of(render(issuing.issue(Ledger(terms), march(1), terms, worked).bill))
+  at = (plain.find(["Time left waiting", "0:00"]) else panic("it's in a ledger")) + 1
+  bill = issuing.issue(Ledger(terms), march(1), terms, worked, write_downs, spent).bill
+  expect rows_of(render(bill))
+    == plain[..at]
+      + [waived, owed].filter(rows => rows.size > 1).flat_map(rows => rows)
+      + plain[at..]
 }
