@@ -53,6 +53,7 @@ With a ledger:
 - Expenses that the ledger doesn't have are listed row by row, even if they look the same. One that grew is listed where its first row is.
 - The report marks late lines too. It's always a preview, but its heading doesn't say "Draft".
 - A record that waits, or that's unchanged, needn't name a person, project or task of the agreement. Its file still has to be well formed.
+- The report lists what waits row by row, in the file's order within a date, and without a write-down's reason.
 - A phase counts as billed once an invoice has listed it, even for 0.00.
 - A ledger records each invoice's office charge percentage, unless it's 0. Once it has one, a program from before the office charge refuses it.
 - A ledger has a checksum, so one that's been edited is refused as malformed.

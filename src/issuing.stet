@@ -89,6 +89,12 @@ pub fn issue(
     through,
     previous,
     waiting_minutes: money.total_minutes(waiting.map(entry => entry.minutes)),
+    waiting_write_downs: write_downs
+      .filter(write_down => write_down.work.date > through)
+      .sorted_by(write_down => write_down.work.date),
+    waiting_expenses: spent
+      .filter(expense => expense.date > through)
+      .sorted_by(expense => expense.date),
     fees_to_date: fees.total(book.invoices.map(invoice => invoice.fees)),
   }
 
@@ -198,7 +204,12 @@ pub spec fn Issued.stands_after(
 }
 
 // Each write-down and expense that's too late for this bill is listed once as waiting, by date.
-pub spec fn lists_waiting(bill: Bill, through: time.Date, write_downs: [WriteDown], spent: [Expense]) -> Bool {
+pub spec fn lists_waiting(
+  bill: Bill,
+  through: time.Date,
+  write_downs: [WriteDown],
+  spent: [Expense],
+) -> Bool {
   period = bill.period else return false
   (waived, owed) = (period.waiting_write_downs, period.waiting_expenses)
 

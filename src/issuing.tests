@@ -31,6 +31,8 @@ test "records after the date wait, even if they couldn't be priced" {
     through: march(1),
     previous: none,
     waiting_minutes: 60,
+    waiting_write_downs: [write_down("Ann", "design", 1000)],
+    waiting_expenses: [fare(2, "Cygnus")],
     fees_to_date: bill.fees,
   }
 }

@@ -3,25 +3,43 @@
 import unicode
 import ./billing { Bill, Period }
 import ./display { amount, duration, late_mark }
+import ./expenses { Expense }
 import ./fees { Fees, Step }
+import ./lines { WriteDown }
 import ./phases { PhaseBill }
 
 pub fn render(bill: Bill) -> Text {
   ending = bill.period.map(period => ", invoice {period.number} through {period.through}") else ""
-  [
+  paragraphs([
     "{display.heading("Internal revenue report", bill, ending)}\n",
     summary(bill.fees),
     breakdown(bill),
     caps(bill.phases),
     write_downs(bill.phases),
     bill.period.map(standing) else "",
-  ]
-    .filter(section => not section.is_empty())
-    .join("\n")
+  ])
+}
+
+fn paragraphs(sections: [Text]) -> Text {
+  sections.filter(section => not section.is_empty()).join("\n")
 }
 
 fn standing(period: Period) -> Text {
-  "Time left waiting  {duration(period.waiting_minutes)}\n\n{summary(period.fees_to_date, " to date")}"
+  paragraphs([
+    "Time left waiting  {duration(period.waiting_minutes)}\n",
+    amount_list("Write-downs left waiting", period.waiting_write_downs.map(waiting_write_down)),
+    amount_list("Expenses left waiting", period.waiting_expenses.map(waiting_expense)),
+    summary(period.fees_to_date, " to date"),
+  ])
+}
+
+fn waiting_write_down(write_down: WriteDown) -> List<Text> {
+  work = write_down.work
+  ["  {work.date}  {work.person}, {work.project} / {work.task}", amount(write_down.amount)]
+}
+
+fn waiting_expense(expense: Expense) -> List<Text> {
+  ["  {expense.date}  {expense.project}: {expense.description}", amount(expense.amount)]
 }
 
 fn summary(total: Fees, span: Str = "") -> Text {
@@ -95,7 +113,12 @@ fn write_downs(bills: [PhaseBill]) -> Text {
     }
   }
 
-  if rows.is_empty() { "" } else { "Write-downs\n{display.columns(rows, [:left, :right])}" }
+  amount_list("Write-downs", rows)
+}
+
+// Each row has a label, and then an amount. An empty list has no title.
+fn amount_list(title: Str, take rows: List<List<Text>>) -> Text {
+  if rows.is_empty() { "" } else { "{title}\n{display.columns(rows, [:left, :right])}" }
 }
 
 // The first row is the header. Each row has a label, and then figures.

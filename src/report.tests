@@ -3,7 +3,6 @@ import ./billing
 import ./deals { Cost, Deal, Time }
 import ./issuing
 import ./ledger { Ledger }
-import ./lines { WriteDown }
 import ./money { Money }
 import ./rates { Rate }
 import ./reading { figure, hours, rows_of }
