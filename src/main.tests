@@ -739,3 +739,16 @@ test "a report has no heading for a list with nothing waiting" with scenarios {
       == ["Time left waiting 1:00"]
   })
 }
+
+test "a line break or a tab in a description or a reason is printed as a space" with scenarios {
+  with_example(() => {
+    write_file("spent", hotel)
+    expect printed("issue {first_hotel}").has("2026-03-02 Atlas: Hotel Two nights 300.00")
+
+    change("spent", "Hotel\n", "Hotel\t")
+    expect run_command("invoice {example}").stdout.contains("Atlas: Hotel Two nights")
+
+    change("waived", "rebuilt the model after a mistake", "\"rebuilt\r\nthe model\"")
+    expect run_command("report {example}").stdout.ends_with("175.00  rebuilt the model\n")
+  })
+}
