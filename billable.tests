@@ -1,5 +1,7 @@
 // Uses the library as another project would.
 
+import ./src/spellings { Spelled, text_of }
+
 const terms: [u8] = embed "example/agreement.json"
 const worked: [u8] = embed "example/time.csv"
 const waived: [u8] = embed "example/write-downs.csv"
@@ -90,4 +92,40 @@ test "an expense that's built in code is billed once, whichever line break it ha
   again = [Expense { ..hotel, description: each("Hotel\r\nTwo nights", "Hotel\nTwo nights") }]
   book = read_ledger(saved)
   expect issue(book, hotel.date, agreed, [], spent: again) fails Unissued.nothing_new(_)
+}
+
+// Every document of a bill that has `text` as each description and reason, billed or waiting.
+fn documents_saying(text: Str) -> Text {
+  agreed = read_agreement(terms.utf8_lossy())
+  entries = read_entries(worked.utf8_lossy())
+  (today, tomorrow) = (entries[0].work, entries[4].work)
+  bill = issue(
+    Ledger(agreed),
+    today.date,
+    agreed,
+    entries,
+    [today, tomorrow].map(work => WriteDown { work, amount: 5, reason: text }),
+    [today, tomorrow].map(work => Expense {
+      date: work.date,
+      project: work.project,
+      description: text,
+      amount: 5,
+    }),
+  ).bill
+
+  client_invoice(bill) + draft_invoice(bill) + internal_report(bill)
+}
+
+test "every description and reason is printed as it was typed, with spaces for its line breaks and tabs" (
+  pieces: List<Spelled>,
+) {
+  spaced = text_of(pieces.map(spelled => {
+    if spelled.piece is :space | :two_spaces { Spelled { ..spelled, choice: 0 } } else { spelled }
+  }))
+
+  printed = documents_saying("<{text_of(pieces)}>")
+  expect printed == documents_saying("<{spaced}>")
+
+  // It's in the invoice, the draft, and the report's write-downs and waiting expenses.
+  expect printed.count("<{spaced.replace("\u{2028}", "\u{fffd}")}>") == 4
 }
