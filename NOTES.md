@@ -40,6 +40,7 @@ Each holds on every invoice, and across a ledger.
 - If `billed_before` is already over the cap, the phase bills nothing, and nothing is refunded.
 - Phases are listed by project name, and then by when their work began. One with no time in this period isn't listed.
 - A label of more than 80 characters is printed on a line of its own, with its figures on the next.
+- Only a description's or a reason's line breaks and tabs are printed as spaces. Those in a name, and all other control characters, are printed as U+FFFD.
 - Other columns in a CSV are ignored, so an entry's note doesn't reach the invoice. A file is still refused if two columns have the same name, or if there's a space outside a cell's quotes.
 
 With a ledger:

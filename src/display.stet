@@ -4,7 +4,9 @@ import printf
 import time
 import unicode
 import ./billing { Bill }
+import ./expenses { Expense }
 import ./money { Minutes, Money }
+import ./wording
 
 pub fn amount(value: Money) -> Text { value.text().with_commas() }
 
@@ -13,6 +15,10 @@ pub fn duration(minutes: Minutes) -> Text { "{minutes / 60}:{(minutes % 60).zero
 
 pub fn heading(title: Str, bill: Bill, ending: Str = "") -> Text {
   printf.replace_control_chars("{title} for {bill.client}, in {bill.currency}{ending}")
+}
+
+pub fn expense_label(expense: Expense) -> Text {
+  "  {expense.date}  {expense.project}: {wording.on_one_line(expense.description)}"
 }
 
 // A record is late if the previous invoice's date already covered it.

@@ -113,7 +113,7 @@ fn expense_rows(bill: Bill) -> List<Row> {
   var rows: List<Row> = [:gap, :title("Expenses")]
   rows.append(bill.expenses.map(expense => {
     late = late_mark(expense.date, bill.period?.previous)
-    Row.charge("  {expense.date}  {expense.project}: {expense.description}{late}", expense.amount)
+    Row.charge("{display.expense_label(expense)}{late}", expense.amount)
   }))
 
   rows.push(:total("Total expenses", bill.expense_total))

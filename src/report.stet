@@ -7,6 +7,7 @@ import ./expenses { Expense }
 import ./fees { Fees, Step }
 import ./lines { WriteDown }
 import ./phases { PhaseBill }
+import ./wording
 
 pub fn render(bill: Bill) -> Text {
   ending = bill.period.map(period => ", invoice {period.number} through {period.through}") else ""
@@ -39,7 +40,7 @@ fn waiting_write_down(write_down: WriteDown) -> List<Text> {
 }
 
 fn waiting_expense(expense: Expense) -> List<Text> {
-  ["  {expense.date}  {expense.project}: {expense.description}", amount(expense.amount)]
+  [display.expense_label(expense), amount(expense.amount)]
 }
 
 fn summary(total: Fees, span: Str = "") -> Text {
@@ -108,7 +109,11 @@ fn write_downs(bills: [PhaseBill]) -> Text {
   for phase in bills {
     for line in phase.lines {
       for write_down in line.write_downs {
-        rows.push(["  {line.work}", amount(write_down.amount), write_down.reason])
+        rows.push([
+          "  {line.work}",
+          amount(write_down.amount),
+          wording.on_one_line(write_down.reason),
+        ])
       }
     }
   }
