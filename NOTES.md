@@ -1,7 +1,7 @@
 # Notes
 
 ## Open questions
-1. **May a ledger's office charge be a cent off the percentage of its own "Total fees"?** It can be, since rounding each invoice alone would break rule 8. At 1%, two invoices for 50.50 would charge 0.51 each, where one for 101.00 charges 1.01. So the second charges 0.50, as "With a ledger" says below. To round each alone, rule 8 would have to leave out the office charge.
+1. **Should a daily task's names be matched as an expense's text is?** They're matched exactly. If "José" changes its encoding in the time file alone, it's refused. If it changes in the agreement too, his issued time is billed again, as it is for any respelled name.
 
 ## Rules that must always hold
 Each holds on every invoice, and across a ledger.
@@ -46,7 +46,7 @@ Each holds on every invoice, and across a ledger.
 With a ledger:
 - A daily task's terms are fixed by its first line, even one for nothing. They include the standard rate.
 - The office charge is at today's percentage, on late lines too. Adding or changing it reopens no invoice.
-- While that percentage stays the same, its rounding runs on: an invoice charges the rounded percentage of all the fees since it last changed, less what's been charged on them. The first invoice at a new percentage is rounded alone. A change to any other term doesn't start it afresh, since a ledger doesn't keep the agreement.
+- While that percentage stays the same, its rounding runs on: an invoice charges the rounded percentage of all the fees since it last changed, less what's been charged on them. So it may be a cent off the percentage of its own "Total fees". The first invoice at a new percentage is rounded alone. A change to any other term doesn't start it afresh, since a ledger doesn't keep the agreement.
 - For a late line, the report lists what each write-down adds to those that were issued with the same reason. If reasons were reworded, the increase goes to the earliest such rows.
 - An expense's project is matched with the ledger's as its description is, or rule 11 could break. A daily task's names and a write-down's reason are matched exactly.
 - A line break at either end of a CSV cell isn't trimmed, so it counts as a space that "Hotel" alone doesn't have.
