@@ -78,3 +78,11 @@ for times in 1 2; do
   issue
   grep -Eq '^Amount due +60,000\.00$' invoice
 done
+
+# And here all the write-downs and expenses wait, for the report to list.
+rows date,person,project,task,minutes '2026-03-04,person @,project @,task @,60' > time.csv
+rows date,person,project,task,amount,reason '2062-03-04,person @,project @,task @,10,late' > waived.csv
+rows date,project,description,amount '2062-03-04,project @,Train,5' > spent.csv
+"$PROGRAM" report agreement.json time.csv --write-downs waived.csv --expenses spent.csv \
+  --ledger ledger --through 2026-03-31 > report
+[ "$(grep -c '^  2062-03-04 ' report)" = $((2 * size)) ]
