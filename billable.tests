@@ -1,20 +1,10 @@
 // Uses the library as another project would.
 
+import ./src/example
 import ./src/spellings { Spelled, text_of }
 
-const terms: [u8] = embed "example/agreement.json"
-const worked: [u8] = embed "example/time.csv"
-const waived: [u8] = embed "example/write-downs.csv"
-const spent: [u8] = embed "example/expenses.csv"
-
 test "every kind of record reaches the bill, and each document is the right one" {
-  bill = price(
-    read_agreement(terms.utf8_lossy()),
-    read_entries(worked.utf8_lossy()),
-    read_write_downs(waived.utf8_lossy()),
-    read_expenses(spent.utf8_lossy()),
-  )
-
+  bill = example.bill()
   expect Step.all.map(step => bill.fees.reduction(step)) == [290.42, -89.17, 400, 175, 180, 34.06]
   expect (bill.fees.original, bill.fees.billed, bill.amount_due) == (3637.50, 2647.19, 2731.69)
   expect client_invoice(bill) == invoice.render(bill)
@@ -22,29 +12,23 @@ test "every kind of record reaches the bill, and each document is the right one"
 }
 
 test "a bill gives the office charge as a figure of its own" {
-  bill = price(
-    Agreement { ..read_agreement(terms.utf8_lossy()), office_charge_percent: 3 },
-    read_entries(worked.utf8_lossy()),
-    read_write_downs(waived.utf8_lossy()),
-    read_expenses(spent.utf8_lossy()),
-  )
-
+  bill = example.bill(Agreement { ..example.terms(), office_charge_percent: 3 })
   expect (bill.fees.billed, bill.expense_total, bill.office_charge, bill.amount_due)
     == (2647.19, 84.50, 79.42, 2811.11)
 }
 
 test "write-downs and expenses can be left out" {
-  bill = price(read_agreement(terms.utf8_lossy()), read_entries(worked.utf8_lossy()))
+  bill = price(example.terms(), example.entries())
   expect (bill.fees.reduction(:write_downs), bill.expense_total, bill.amount_due) == (0, 0, 2813.44)
 }
 
 // Both documents, with `name` changed to `new_name` in every file.
 fn documents_with(name: Str, new_name: Str) -> Text {
   bill = price(
-    read_agreement(terms.utf8_lossy().replace(name, new_name)),
-    read_entries(worked.utf8_lossy().replace(name, new_name)),
-    read_write_downs(waived.utf8_lossy().replace(name, new_name)),
-    read_expenses(spent.utf8_lossy().replace(name, new_name)),
+    read_agreement(example.agreement_json.replace(name, new_name)),
+    read_entries(example.time_csv.replace(name, new_name)),
+    read_write_downs(example.write_downs_csv.replace(name, new_name)),
+    read_expenses(example.expenses_csv.replace(name, new_name)),
   )
 
   client_invoice(bill) + internal_report(bill)
@@ -65,10 +49,8 @@ test "a long text of any kind is printed whole, and widens only the lines that i
 }
 
 test "a month is billed in two parts, with the ledger kept as text between them" {
-  agreed = read_agreement(terms.utf8_lossy())
-  entries = read_entries(worked.utf8_lossy())
-  write_downs = read_write_downs(waived.utf8_lossy())
-  costs = read_expenses(spent.utf8_lossy())
+  (agreed, entries) = (example.terms(), example.entries())
+  (write_downs, costs) = (example.write_downs(), example.spent())
   one = issue(Ledger(agreed), entries[0].work.date, agreed, entries, write_downs, costs)
   two = issue(
     read_ledger(write_ledger(one.ledger)),
@@ -80,14 +62,14 @@ test "a month is billed in two parts, with the ledger kept as text between them"
   )
 
   expect (one.bill.amount_due, two.bill.amount_due) == (1584.50, 1147.19)
-  expect two.bill.period?.fees_to_date == price(agreed, entries, write_downs, costs).fees
+  expect two.bill.period?.fees_to_date == example.bill().fees
   expect client_invoice(two.bill).starts_with("Invoice 2 for")
   expect draft_invoice(two.bill) == client_invoice(two.bill).replace("Invoice 2", "Draft invoice 2")
 }
 
 test "an expense that's built in code is billed once, whichever line break it has" {
-  agreed = read_agreement(terms.utf8_lossy())
-  hotel = Expense { ..read_expenses(spent.utf8_lossy())[0], description: "Hotel\r\nTwo nights" }
+  agreed = example.terms()
+  hotel = Expense { ..example.spent()[0], description: "Hotel\r\nTwo nights" }
   saved = write_ledger(issue(Ledger(agreed), hotel.date, agreed, [], spent: [hotel]).ledger)
   again = [Expense { ..hotel, description: each("Hotel\r\nTwo nights", "Hotel\nTwo nights") }]
   book = read_ledger(saved)
@@ -96,8 +78,7 @@ test "an expense that's built in code is billed once, whichever line break it ha
 
 // Every document of a bill that has `text` as each description and reason, billed or waiting.
 fn documents_saying(text: Str) -> Text {
-  agreed = read_agreement(terms.utf8_lossy())
-  entries = read_entries(worked.utf8_lossy())
+  (agreed, entries) = (example.terms(), example.entries())
   (today, tomorrow) = (entries[0].work, entries[4].work)
   bill = issue(
     Ledger(agreed),

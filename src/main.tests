@@ -1,19 +1,20 @@
 // These tests run the real main on a simulated machine.
 import sim
 import tasks
+import ./example { agreement_json, expenses_csv, time_csv, write_downs_csv }
 import ./reading { rows_of }
 import server/scenarios {
   CommandResult, check_all_or_nothing, check_concurrent, main_host, read_file, read_file_bytes,
   run_command, start_command, write_file,
 }
 
-const terms: [u8] = embed "../example/agreement.json"
-const worked: [u8] = embed "../example/time.csv"
-const waived: [u8] = embed "../example/write-downs.csv"
-const spent: [u8] = embed "../example/expenses.csv"
-
 fn with_example(scene: fn()) {
-  files: [(Str, [u8])] = [("terms", terms), ("time", worked), ("waived", waived), ("spent", spent)]
+  files: [(Str, [u8])] = [
+    ("terms", agreement_json),
+    ("time", time_csv),
+    ("waived", write_downs_csv),
+    ("spent", expenses_csv),
+  ]
   scenarios.run(main, autostart: false, files: files, scene)
 }
 
@@ -31,13 +32,7 @@ test "each document is printed, with or without the optional files" with scenari
 }
 
 test "the command prints the library's document, and nothing else" with scenarios {
-  bill = billable.price(
-    billable.read_agreement(terms.utf8_lossy()),
-    billable.read_entries(worked.utf8_lossy()),
-    billable.read_write_downs(waived.utf8_lossy()),
-    billable.read_expenses(spent.utf8_lossy()),
-  )
-
+  bill = example.bill()
   with_example(() => {
     files = "terms time --write-downs waived --expenses spent"
     expect run_command("invoice {files}")
@@ -49,28 +44,27 @@ test "the command prints the library's document, and nothing else" with scenario
 
 test "input that can't be priced prints a reason and no invoice" with scenarios {
   with_example(() => {
-    original = terms.utf8_lossy()
     write_file(
       "tied",
-      original.replace(`{ "hourly": 160 }`, `{ "hourly": 160, "project": "Atlas" }`),
+      agreement_json.replace(`{ "hourly": 160 }`, `{ "hourly": 160, "project": "Atlas" }`),
     )
     expect run_command("invoice tied time") == refusal(
       "Ann on 2026-03-02, Atlas / interviews: rates 1 and 2 are equally specific, but differ"
     )
 
-    write_file("typo", original.replace(`"person": "Bo"`, `"person": "Bob"`))
+    write_file("typo", agreement_json.replace(`"person": "Bo"`, `"person": "Bob"`))
     expect run_command("invoice typo time")
       == refusal("rate 3 can never apply: check its person, role, task and project")
 
-    write_file("huge", worked.utf8_lossy().replace("455", "9223372036854775807"))
+    write_file("huge", time_csv.replace("455", "9223372036854775807"))
     expect run_command("invoice terms huge")
       == refusal("the minutes or amounts are too large to add up")
 
-    write_file("stray", spent.utf8_lossy().replace("Atlas", "Cygnus"))
+    write_file("stray", expenses_csv.replace("Atlas", "Cygnus"))
     expect run_command("invoice terms time --expenses stray")
       == refusal(`the expense of 84.50 on 2026-03-02: the agreement has no project "Cygnus"`)
 
-    write_file("negative", worked.utf8_lossy().replace("455", "-1"))
+    write_file("negative", time_csv.replace("455", "-1"))
     expect run_command("invoice terms negative")
       == refusal("negative: minutes: must be at least 0, on line 6")
   })
@@ -78,18 +72,17 @@ test "input that can't be priced prints a reason and no invoice" with scenarios 
 
 test "an agreement that can't be used says why" with scenarios {
   with_example(() => {
-    original = terms.utf8_lossy()
-    write_file("no_default", original.replace(`{ "hourly": 160 },`, ""))
+    write_file("no_default", agreement_json.replace(`{ "hourly": 160 },`, ""))
     expect run_command("invoice no_default time")
       == refusal("Bo on 2026-03-02, Atlas / interviews: no rate applies")
 
-    write_file("no_phase", original.replace(`"phase": "Delivery"`, `"phase": "Design"`))
+    write_file("no_phase", agreement_json.replace(`"phase": "Delivery"`, `"phase": "Design"`))
     expect run_command("invoice no_phase time")
       == refusal(`Atlas / modeling is in the phase "Design", which the project doesn't have`)
 
     write_file(
       "tiers",
-      original.replace(`"percent": 5`, `"percent": 5 }, { "above": 2000, "percent": 6`),
+      agreement_json.replace(`"percent": 5`, `"percent": 5 }, { "above": 2000, "percent": 6`),
     )
     expect run_command("invoice tiers time")
       == refusal("two volume discounts both start above 2000.00")
@@ -98,21 +91,21 @@ test "an agreement that can't be used says why" with scenarios {
 
 test "a record that can't be priced says whose it is, and why" with scenarios {
   with_example(() => {
-    write_file("stranger", worked.utf8_lossy().replace("03,Bo", "03,Cy"))
+    write_file("stranger", time_csv.replace("03,Bo", "03,Cy"))
     expect run_command("invoice terms stranger") == refusal(
       "Cy on 2026-03-03, Atlas / modeling: the agreement's staff doesn't include this person"
     )
 
-    write_file("golf", worked.utf8_lossy().replace("modeling", "golf"))
+    write_file("golf", time_csv.replace("modeling", "golf"))
     expect run_command("invoice terms golf")
       == refusal("Bo on 2026-03-03, Atlas / golf: the agreement has no such project and task")
 
-    write_file("too_much", waived.utf8_lossy().replace("175", "1356.26"))
+    write_file("too_much", write_downs_csv.replace("175", "1356.26"))
     expect run_command("invoice terms time --write-downs too_much") == refusal(
       "Bo on 2026-03-03, Atlas / modeling: the write-downs are more than the fee of 1356.25"
     )
 
-    write_file("wrong_day", waived.utf8_lossy().replace("03,Bo", "04,Bo"))
+    write_file("wrong_day", write_downs_csv.replace("03,Bo", "04,Bo"))
     expect run_command("invoice terms time --write-downs wrong_day") == refusal(
       "Bo on 2026-03-04, Atlas / modeling: there's a write-down, but no time was recorded"
     )
@@ -143,12 +136,12 @@ test "a repeated option is refused, so that neither file is left off the bill" w
   })
 }
 
-const example = "terms time --write-downs waived --expenses spent"
+const march_files = "terms time --write-downs waived --expenses spent"
 
 test "a preview of a first invoice has today's rows, and makes no file" with scenarios {
   with_example(() => {
-    plain = run_command("invoice {example}").stdout
-    expect run_command("invoice {example} --ledger book --first --through 2026-03-31")
+    plain = run_command("invoice {march_files}").stdout
+    expect run_command("invoice {march_files} --ledger book --first --through 2026-03-31")
       == CommandResult {
         stdout: plain.replace(
           "Invoice for Acme Freight, in USD",
@@ -156,7 +149,7 @@ test "a preview of a first invoice has today's rows, and makes no file" with sce
         ),
       }
 
-    expect run_command("report {example} --ledger book --first --through 2026-03-31").stdout
+    expect run_command("report {march_files} --ledger book --first --through 2026-03-31").stdout
       .starts_with(
         "Internal revenue report for Acme Freight, in USD, invoice 1 through 2026-03-31\n"
       )
@@ -175,12 +168,12 @@ test "a ledger has to exist just when it isn't the first, and needs a date" with
     "--ledger book --first --through 2026-04-31",
   )
   with_example(() => {
-    outcome = run_command("{document} {example} {options}")
+    outcome = run_command("{document} {march_files} {options}")
     expect (outcome.exit_code, outcome.stdout, read_file("book")) == (2, "", none)
   })
 }
 
-const first_issue = "issue {example} --ledger book --first --through 2026-03-31"
+const first_issue = "issue {march_files} --ledger book --first --through 2026-03-31"
 const april = "--ledger book --through 2026-04-30"
 
 const april_rows = """
@@ -193,7 +186,7 @@ const april_rows = """
 fn with_march(scene: fn()) {
   with_example(() => {
     expect run_command(first_issue).exit_code == 0
-    write_file("more", "{worked.utf8_lossy()}{april_rows}")
+    write_file("more", "{time_csv}{april_rows}")
     scene()
   })
 }
@@ -323,7 +316,7 @@ test "late time is billed at its first rate, even if that charges nothing" with 
   with_march(() => {
     change("terms", "175", "200")
     change("time", "455", "480")
-    expect printed("invoice {example} {april}")[2..] == [
+    expect printed("invoice {march_files} {april}")[2..] == [
       "Atlas / Delivery",
       "2026-03-03 Bo (analyst): modeling (late) 0:15 175.00 43.75",
       "Phase total 43.75",
@@ -331,19 +324,19 @@ test "late time is billed at its first rate, even if that charges nothing" with 
       "Total fees 41.56",
       "Amount due 41.56",
     ]
-    expect printed("report {example} {april}")
+    expect printed("report {march_files} {april}")
       .has("2026-03-03 Bo: modeling (late) 0:25 75.00 2.08 29.17 - - - - 43.75")
 
     change("time", "480", "450")
     expect_refusal(
-      "{example} {april}",
+      "{march_files} {april}",
       "Bo on 2026-03-03, Atlas / modeling: the minutes come to 450, which is less than the 455 already issued",
     )
 
     change("time", "450", "465")
-    expect printed("report {example} {april}")
+    expect printed("report {march_files} {april}")
       .has("2026-03-03 Bo: modeling (late) 0:10 30.00 0.83 29.17 - - - - 0.00")
-    expect printed("issue {example} {april}")[3..] == [
+    expect printed("issue {march_files} {april}")[3..] == [
       "2026-03-03 Bo (analyst): modeling (late) 0:00 175.00 0.00",
       "Phase total 0.00",
       "Total fees 0.00",
@@ -355,10 +348,10 @@ test "late time is billed at its first rate, even if that charges nothing" with 
 test "an added write-down comes off the late line" with scenarios {
   with_march(() => {
     change("time", "455", "480")
-    write_file("waived", "{waived.utf8_lossy()}2026-03-03,Bo,Atlas,modeling,25,overran\n")
-    expect printed("report {example} {april}").filter(row => row.starts_with("Bo on"))
+    write_file("waived", "{write_downs_csv}2026-03-03,Bo,Atlas,modeling,25,overran\n")
+    expect printed("report {march_files} {april}").filter(row => row.starts_with("Bo on"))
       == ["Bo on 2026-03-03, Atlas / modeling 25.00 overran"]
-    expect printed("issue {example} {april}")[3..] == [
+    expect printed("issue {march_files} {april}")[3..] == [
       "2026-03-03 Bo (analyst): modeling (late) 0:15 175.00 43.75",
       "Courtesy reduction -25.00",
       "Phase total 18.75",
@@ -378,7 +371,7 @@ test "write-downs that would need a credit are refused" with scenarios {
   with_march(() => {
     change("time", "455", minutes)
     change("waived", "175", total)
-    expect_refusal("{example} {april}", "Bo on 2026-03-03, Atlas / modeling: {why}")
+    expect_refusal("{march_files} {april}", "Bo on 2026-03-03, Atlas / modeling: {why}")
   })
 }
 
@@ -386,12 +379,12 @@ test "an expense can grow, and can't shrink" with scenarios {
   with_march(() => {
     change("spent", "84.50", "80.00")
     expect_refusal(
-      "{example} {april}",
+      "{march_files} {april}",
       `"Train to the depot" on 2026-03-02, Atlas: the expenses come to 80.00, which is less than the 84.50 already issued`,
     )
 
     change("spent", "80.00", "90.00")
-    expect printed("issue {example} {april}")[2..] == [
+    expect printed("issue {march_files} {april}")[2..] == [
       "Total fees 0.00",
       "Expenses",
       "2026-03-02 Atlas: Train to the depot (late) 5.50",
@@ -403,7 +396,7 @@ test "an expense can grow, and can't shrink" with scenarios {
 
 test "a month in two parts comes to the same" with scenarios {
   with_example(() => {
-    start = "{example} --ledger book --first --through 2026-03-02"
+    start = "{march_files} --ledger book --first --through 2026-03-02"
     expect printed("report {start}").has("Time left waiting 7:35")
     one = printed("issue {start}")
     expect one.has("Atlas / Discovery") and not one.has("Atlas / Delivery")
@@ -415,7 +408,7 @@ test "a month in two parts comes to the same" with scenarios {
       "Total expenses 84.50",
       "Amount due 1,584.50",
     ]
-    expect printed("issue {example} --ledger book --through 2026-03-31")[2..] == [
+    expect printed("issue {march_files} --ledger book --through 2026-03-31")[2..] == [
       "Atlas / Delivery",
       "2026-03-03 Bo (analyst): modeling 7:45 175.00 1,356.25",
       "Courtesy reduction -175.00",
@@ -443,7 +436,7 @@ test "an invoice that doesn't follow on from its ledger is refused" with scenari
         "the ledger has billed the phase Atlas / Discovery, which the agreement doesn't have",
       ),
     ] {
-      write_file("changed", terms.utf8_lossy().replace(from, to))
+      write_file("changed", agreement_json.replace(from, to))
       expect_refusal("changed more {april}", why)
     }
   })
@@ -469,7 +462,7 @@ test "a ledger that's empty, cut short or not text is refused" with scenarios {
 // Writes the example's agreement to "charged", with this as the office charge's percentage.
 fn write_charged(percent: Str) {
   field = "\"office_charge_percent\": {percent}, \"rates\""
-  write_file("charged", terms.utf8_lossy().replace(`"rates"`, field))
+  write_file("charged", agreement_json.replace(`"rates"`, field))
 }
 
 const charged_example = "charged time --write-downs waived --expenses spent"
@@ -482,17 +475,17 @@ test "an office charge adds one row to the invoice, and nothing to the report" w
   )
   with_example(() => {
     write_charged(percent)
-    plain = printed("invoice {example}")
+    plain = printed("invoice {march_files}")
     expect plain.has("Total fees 2,647.19") and plain.has("Total expenses 84.50")
     expect printed("invoice {charged_example}") == plain[..plain.size - 1] + [row, due]
-    expect run_command("report {charged_example}") == run_command("report {example}")
+    expect run_command("report {charged_example}") == run_command("report {march_files}")
   })
 }
 
 test "an office charge of nothing has no row" with scenarios {
   with_example(() => {
     write_charged("0")
-    expect run_command("invoice {charged_example}") == run_command("invoice {example}")
+    expect run_command("invoice {charged_example}") == run_command("invoice {march_files}")
 
     write_charged("3")
     write_file("time", "date,person,project,task,minutes\n")
@@ -716,9 +709,9 @@ test "the report lists a write-down and an expense that wait, and the invoice do
     expect without.stdout.ends_with(" 2,897.94\n")
 
     change("waived", "2026-03-03", "2062-03-03")
-    write_file("spent", "{spent.utf8_lossy()}2062-04-02,Atlas,Flight,900\n")
-    expect run_command("invoice {example} {options}") == without
-    expect run_command("report {example} {options}").stdout.contains("""
+    write_file("spent", "{expenses_csv}2062-04-02,Atlas,Flight,900\n")
+    expect run_command("invoice {march_files} {options}") == without
+    expect run_command("report {march_files} {options}").stdout.contains("""
       Time left waiting  0:00
 
       Write-downs left waiting
@@ -746,9 +739,9 @@ test "a line break or a tab in a description or a reason is printed as a space" 
     expect printed("issue {first_hotel}").has("2026-03-02 Atlas: Hotel Two nights 300.00")
 
     change("spent", "Hotel\n", "Hotel\t")
-    expect run_command("invoice {example}").stdout.contains("Atlas: Hotel Two nights")
+    expect run_command("invoice {march_files}").stdout.contains("Atlas: Hotel Two nights")
 
     change("waived", "rebuilt the model after a mistake", "\"rebuilt\r\nthe model\"")
-    expect run_command("report {example}").stdout.ends_with("175.00  rebuilt the model\n")
+    expect run_command("report {march_files}").stdout.ends_with("175.00  rebuilt the model\n")
   })
 }
