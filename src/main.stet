@@ -196,7 +196,7 @@ fn run(options: Options) fails Failure {
   }
 }
 
-fn main() -> u8 {
+pub fn main() -> u8 {
   // Otherwise a second --write-downs or --expenses would quietly replace the first.
   options = cli.read<Options>("billable", reject_repeats: true) catch e { return cli.report(e) }
   run(options) catch e {

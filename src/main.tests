@@ -1,25 +1,15 @@
 // These tests run the real main on a simulated machine.
 import sim
 import tasks
-import ./example { agreement_json, expenses_csv, time_csv, write_downs_csv }
+import ./command/scenes {
+  change, expect_refusal, expenses_header, march_files, march_ledger, printed, refusal,
+  starting_march, through_april, time_header, with_example, with_march,
+}
+import ./example { agreement_json, april_csv, expenses_csv, time_csv, write_downs_csv }
 import ./reading { rows_of }
 import server/scenarios {
   CommandResult, check_all_or_nothing, check_concurrent, main_host, read_file, read_file_bytes,
   run_command, start_command, write_file,
-}
-
-fn with_example(scene: fn()) {
-  files: [(Str, [u8])] = [
-    ("terms", agreement_json),
-    ("time", time_csv),
-    ("waived", write_downs_csv),
-    ("spent", expenses_csv),
-  ]
-  scenarios.run(main, autostart: false, files: files, scene)
-}
-
-fn refusal(message: Str) -> CommandResult {
-  CommandResult { exit_code: 1, stderr: "billable: {message}\n" }
 }
 
 test "each document is printed, with or without the optional files" with scenarios {
@@ -136,23 +126,20 @@ test "a repeated option is refused, so that neither file is left off the bill" w
   })
 }
 
-const march_files = "terms time --write-downs waived --expenses spent"
-
-test "a preview of a first invoice has today's rows, and makes no file" with scenarios {
+test "a preview of a first invoice has the rows of an invoice with no ledger, and makes no file"
+    with scenarios {
   with_example(() => {
     plain = run_command("invoice {march_files}").stdout
-    expect run_command("invoice {march_files} --ledger book --first --through 2026-03-31")
-      == CommandResult {
-        stdout: plain.replace(
-          "Invoice for Acme Freight, in USD",
-          "Draft invoice 1 for Acme Freight, in USD, through 2026-03-31",
-        ),
-      }
+    expect run_command("invoice {march_files} {starting_march}") == CommandResult {
+      stdout: plain.replace(
+        "Invoice for Acme Freight, in USD",
+        "Draft invoice 1 for Acme Freight, in USD, through 2026-03-31",
+      ),
+    }
 
-    expect run_command("report {march_files} --ledger book --first --through 2026-03-31").stdout
-      .starts_with(
-        "Internal revenue report for Acme Freight, in USD, invoice 1 through 2026-03-31\n"
-      )
+    expect run_command("report {march_files} {starting_march}").stdout.starts_with(
+      "Internal revenue report for Acme Freight, in USD, invoice 1 through 2026-03-31\n"
+    )
     expect read_file("book") is none
   })
 }
@@ -173,40 +160,22 @@ test "a ledger has to exist just when it isn't the first, and needs a date" with
   })
 }
 
-const first_issue = "issue {march_files} --ledger book --first --through 2026-03-31"
-const april = "--ledger book --through 2026-04-30"
-
-const april_rows = """
-  2026-04-01,Ann,Atlas,interviews,60
-  2026-04-02,Bo,Atlas,modeling,120
-  2026-05-04,Bo,Atlas,modeling,60
-  """
-
-// The example has been issued through March to "book", and "more" is its time with April's added.
-fn with_march(scene: fn()) {
-  with_example(() => {
-    expect run_command(first_issue).exit_code == 0
-    write_file("more", "{time_csv}{april_rows}")
-    scene()
-  })
-}
-
 test "the first invoice is its preview, and can't be issued twice" with scenarios {
   with_example(() => {
-    draft = run_command(first_issue.replace("issue", "invoice")).stdout
+    draft = run_command("invoice {march_files} {starting_march}").stdout
     expect draft.ends_with(" 2,731.69\n")
-    expect run_command(first_issue)
+    expect run_command("issue {march_files} {starting_march}")
       == CommandResult { stdout: draft.replace("Draft invoice 1", "Invoice 1") }
 
     march = read_file("book")
-    expect run_command(first_issue) == CommandResult {
+    expect run_command("issue {march_files} {starting_march}") == CommandResult {
       exit_code: 2,
       stderr: "billable: book: already exists, so --first can't start it\n",
     }
 
-    expect run_command(first_issue.replace("--first", ""))
+    expect run_command("issue {march_files} --ledger book --through 2026-03-31")
       == refusal("there's nothing new to bill through 2026-03-31")
-    expect run_command("issue terms more").exit_code == 2
+    expect run_command("issue terms april").exit_code == 2
     expect read_file("book") == march
   })
 }
@@ -214,47 +183,50 @@ test "the first invoice is its preview, and can't be issued twice" with scenario
 test "an invoice that can't be printed isn't recorded" with scenarios {
   with_march(() => {
     march = read_file("book")
-    process = start_command("issue terms more {april}")
+    process = start_command("issue terms april {through_april}")
     process.close_output()
     expect process.wait_for_exit(1m) == 3
     expect read_file("book") == march
-    expect run_command("issue terms more {april}").stdout.starts_with("Invoice 2 ")
+    expect run_command("issue terms april {through_april}").stdout.starts_with("Invoice 2 ")
   })
 }
 
 test "a ledger that can't be written exits with 3, before anything is printed" with scenarios {
   with_march(() => {
-    expect run_command(first_issue.replace("book", "nowhere/book"))
+    expect run_command("issue {march_files} --ledger nowhere/book --first --through 2026-03-31")
       == CommandResult { exit_code: 3, stderr: "billable: nowhere/book: no such file or folder\n" }
 
     march = read_file("book")
     main_host().edit_disk(disk => disk.free_bytes = 0)
-    outcome = run_command("issue terms more {april}")
+    outcome = run_command("issue terms april {through_april}")
     expect (outcome.exit_code, outcome.stdout, read_file("book")) == (3, "", march)
   })
 }
 
 test "whatever fails, the ledger is the old one or the new one" with scenarios {
-  with_march(() => check_all_or_nothing("issue terms more {april}"))
+  with_march(() => check_all_or_nothing("issue terms april {through_april}"))
 }
 
 test "whatever fails, a first ledger is whole or isn't there" with scenarios {
-  with_example(() => check_all_or_nothing(first_issue))
+  with_example(() => check_all_or_nothing("issue {march_files} {starting_march}"))
 }
 
 test "two commands at once act as if one ran after the other" with scenarios {
   other = each(
-    "issue terms more {april}",
-    "issue terms more --ledger book --through 2026-05-31",
-    "invoice terms more {april}",
+    "issue terms april {through_april}",
+    "issue terms april --ledger book --through 2026-05-31",
+    "invoice terms april {through_april}",
   )
-  with_march(() => check_concurrent("issue terms more {april}", other))
+  with_march(() => check_concurrent("issue terms april {through_april}", other))
 }
 
 test "of two first invoices at once, just one is recorded, and only it succeeds" with scenarios {
   with_example(() => {
     dates = ["2026-03-02", "2026-03-31"]
-    outcomes = tasks.map(dates, date => run_command(first_issue.replace("2026-03-31", date)))
+    outcomes = tasks.map(
+      dates,
+      date => run_command("issue {march_files} --ledger book --first --through {date}"),
+    )
     expect outcomes.count(outcome => outcome.exit_code == 0) == 1
     for at, outcome in outcomes {
       expect (read_file("book") else "").contains(`"through":"` + dates[at])
@@ -263,34 +235,12 @@ test "of two first invoices at once, just one is recorded, and only it succeeds"
   })
 }
 
-// A document's rows, each with one space between its cells.
-fn printed(command: Str) -> List<Text> {
-  outcome = run_command(command)
-  expect (outcome.exit_code, outcome.stderr) == (0, "")
-  rows_of(outcome.stdout).map(row => row.join(" "))
-}
-
-// Each command that takes a ledger refuses these inputs, and leaves the ledger alone.
-fn expect_refusal(inputs: Str, message: Str) {
-  before = read_file_bytes("book")
-  for document in ["invoice", "report", "issue"] {
-    expect run_command("{document} {inputs}") == refusal(message)
-  }
-
-  expect read_file_bytes("book") == before
-}
-
-fn change(path: Str, from: Str, to: Str) {
-  text = read_file(path) else panic("no such file")
-  expect text.contains(from)
-  write_file(path, text.replace(from, to))
-}
-
 test "the next month is the same whether or not March's records are given again" with scenarios {
-  inputs =
-    "terms {each("more", "only")} {each("", "--write-downs waived --expenses spent")} {april}"
+  march_time = each(time_csv, time_header)
+  inputs = "terms time {each("", "--write-downs waived --expenses spent")} {through_april}"
   with_march(() => {
-    write_file("only", "date,person,project,task,minutes\n{april_rows}")
+    after_march = april_csv.lines()[1..].filter(row => not row.starts_with("2026-03"))
+    write_file("time", march_time + after_march.join("\n"))
     report = printed("report {inputs}")
     expect report.has("Time left waiting 1:00")
     expect report.has("Original fees to date, at standard rates 4,447.50")
@@ -316,7 +266,7 @@ test "late time is billed at its first rate, even if that charges nothing" with 
   with_march(() => {
     change("terms", "175", "200")
     change("time", "455", "480")
-    expect printed("invoice {march_files} {april}")[2..] == [
+    expect printed("invoice {march_files} {through_april}")[2..] == [
       "Atlas / Delivery",
       "2026-03-03 Bo (analyst): modeling (late) 0:15 175.00 43.75",
       "Phase total 43.75",
@@ -324,19 +274,19 @@ test "late time is billed at its first rate, even if that charges nothing" with 
       "Total fees 41.56",
       "Amount due 41.56",
     ]
-    expect printed("report {march_files} {april}")
+    expect printed("report {march_files} {through_april}")
       .has("2026-03-03 Bo: modeling (late) 0:25 75.00 2.08 29.17 - - - - 43.75")
 
     change("time", "480", "450")
     expect_refusal(
-      "{march_files} {april}",
+      "{march_files} {through_april}",
       "Bo on 2026-03-03, Atlas / modeling: the minutes come to 450, which is less than the 455 already issued",
     )
 
     change("time", "450", "465")
-    expect printed("report {march_files} {april}")
+    expect printed("report {march_files} {through_april}")
       .has("2026-03-03 Bo: modeling (late) 0:10 30.00 0.83 29.17 - - - - 0.00")
-    expect printed("issue {march_files} {april}")[3..] == [
+    expect printed("issue {march_files} {through_april}")[3..] == [
       "2026-03-03 Bo (analyst): modeling (late) 0:00 175.00 0.00",
       "Phase total 0.00",
       "Total fees 0.00",
@@ -349,9 +299,9 @@ test "an added write-down comes off the late line" with scenarios {
   with_march(() => {
     change("time", "455", "480")
     write_file("waived", "{write_downs_csv}2026-03-03,Bo,Atlas,modeling,25,overran\n")
-    expect printed("report {march_files} {april}").filter(row => row.starts_with("Bo on"))
+    expect printed("report {march_files} {through_april}").filter(row => row.starts_with("Bo on"))
       == ["Bo on 2026-03-03, Atlas / modeling 25.00 overran"]
-    expect printed("issue {march_files} {april}")[3..] == [
+    expect printed("issue {march_files} {through_april}")[3..] == [
       "2026-03-03 Bo (analyst): modeling (late) 0:15 175.00 43.75",
       "Courtesy reduction -25.00",
       "Phase total 18.75",
@@ -371,7 +321,7 @@ test "write-downs that would need a credit are refused" with scenarios {
   with_march(() => {
     change("time", "455", minutes)
     change("waived", "175", total)
-    expect_refusal("{march_files} {april}", "Bo on 2026-03-03, Atlas / modeling: {why}")
+    expect_refusal("{march_files} {through_april}", "Bo on 2026-03-03, Atlas / modeling: {why}")
   })
 }
 
@@ -379,12 +329,12 @@ test "an expense can grow, and can't shrink" with scenarios {
   with_march(() => {
     change("spent", "84.50", "80.00")
     expect_refusal(
-      "{march_files} {april}",
+      "{march_files} {through_april}",
       `"Train to the depot" on 2026-03-02, Atlas: the expenses come to 80.00, which is less than the 84.50 already issued`,
     )
 
     change("spent", "80.00", "90.00")
-    expect printed("issue {march_files} {april}")[2..] == [
+    expect printed("issue {march_files} {through_april}")[2..] == [
       "Total fees 0.00",
       "Expenses",
       "2026-03-02 Atlas: Train to the depot (late) 5.50",
@@ -423,7 +373,7 @@ test "a month in two parts comes to the same" with scenarios {
 test "an invoice that doesn't follow on from its ledger is refused" with scenarios {
   with_march(() => {
     expect_refusal(
-      "terms more --ledger book --through 2026-03-30",
+      "terms april --ledger book --through 2026-03-30",
       "2026-03-30 is before the previous invoice's date, 2026-03-31",
     )
 
@@ -437,7 +387,7 @@ test "an invoice that doesn't follow on from its ledger is refused" with scenari
       ),
     ] {
       write_file("changed", agreement_json.replace(from, to))
-      expect_refusal("changed more {april}", why)
+      expect_refusal("changed april {through_april}", why)
     }
   })
 }
@@ -449,7 +399,7 @@ test "a ledger that's empty, cut short or not text is refused" with scenarios {
     for damaged in [[], half, half + [0xc3]] {
       write_file("book", damaged)
       for document in ["invoice", "report", "issue"] {
-        outcome = run_command("{document} terms more {april}")
+        outcome = run_command("{document} terms april {through_april}")
         expect (outcome.exit_code, outcome.stdout, read_file_bytes("book")) == (1, "", damaged)
         expect outcome.stderr.starts_with(
           "billable: book: the ledger is empty, cut short or malformed"
@@ -465,7 +415,7 @@ fn write_charged(percent: Str) {
   write_file("charged", agreement_json.replace(`"rates"`, field))
 }
 
-const charged_example = "charged time --write-downs waived --expenses spent"
+const charged_files = "charged time --write-downs waived --expenses spent"
 
 test "an office charge adds one row to the invoice, and nothing to the report" with scenarios {
   (percent, row, due) = each(
@@ -477,18 +427,18 @@ test "an office charge adds one row to the invoice, and nothing to the report" w
     write_charged(percent)
     plain = printed("invoice {march_files}")
     expect plain.has("Total fees 2,647.19") and plain.has("Total expenses 84.50")
-    expect printed("invoice {charged_example}") == plain[..plain.size - 1] + [row, due]
-    expect run_command("report {charged_example}") == run_command("report {march_files}")
+    expect printed("invoice {charged_files}") == plain[..plain.size - 1] + [row, due]
+    expect run_command("report {charged_files}") == run_command("report {march_files}")
   })
 }
 
 test "an office charge of nothing has no row" with scenarios {
   with_example(() => {
     write_charged("0")
-    expect run_command("invoice {charged_example}") == run_command("invoice {march_files}")
+    expect run_command("invoice {charged_files}") == run_command("invoice {march_files}")
 
     write_charged("3")
-    write_file("time", "date,person,project,task,minutes\n")
+    write_file("time", time_header)
     expect printed("invoice charged time --expenses spent").last_items(2)
       == ["Total expenses 84.50", "Amount due 84.50"]
   })
@@ -500,7 +450,7 @@ test "a wrong office charge is refused, as a wrong travel percentage is" with sc
   with_example(() => {
     write_charged(wrong)
     change("terms", `"travel_percent_billed": 50`, "\"travel_percent_billed\": {wrong}")
-    options = "time --ledger book --first --through 2026-03-31"
+    options = "time {starting_march}"
     outcome = run_command("{document} charged {options}")
     expect (outcome.exit_code, outcome.stdout, read_file("book")) == (1, "", none)
     expect outcome.stderr.contains("office_charge_percent")
@@ -511,17 +461,11 @@ test "a wrong office charge is refused, as a wrong travel percentage is" with sc
   })
 }
 
-const april_export: [u8] = embed "../example/april.csv"
-
-// The program wrote this for the example's March, before it had an office charge.
-const old_march: [u8] = embed "../test/data/march_before_office_charge.ledger"
-
 // Issues March with an office charge of 3%.
 fn with_charged_march(scene: fn()) {
   with_example(() => {
     write_charged("3")
-    write_file("april", april_export)
-    expect printed(first_issue.replace("terms", "charged")).last() == "Amount due 2,811.11"
+    expect printed("issue {charged_files} {starting_march}").last() == "Amount due 2,811.11"
     scene()
   })
 }
@@ -534,44 +478,45 @@ const charged_april: List<Text> = [
 
 test "the next month has an office charge too, and March's isn't counted as fees" with scenarios {
   with_charged_march(() => {
-    report = run_command("report charged april {april}")
+    report = run_command("report charged april {through_april}")
     expect rows_of(report.stdout).has(["Billed fees to date", "3,021.25"])
     for document in ["invoice", "issue"] {
-      rows = printed("{document} charged april {april}")
+      rows = printed("{document} charged april {through_april}")
       expect rows.has("Over the cap of 5,000.00, with 5,000.00 billed before -400.00")
       expect rows.last_items(3) == charged_april
     }
 
-    write_file("book", old_march)
-    expect run_command("report terms april {april}") == report
+    write_file("book", march_ledger)
+    expect run_command("report terms april {through_april}") == report
   })
 }
 
 test "an office charge can be added to an old ledger, and reopens nothing" with scenarios {
   with_example(() => {
     write_charged("3")
-    write_file("april", april_export)
-    write_file("book", old_march)
-    expect_refusal("{charged_example} {april}", "there's nothing new to bill through 2026-04-30")
-    expect printed("issue charged april {april}").last_items(3) == charged_april
+    write_file("book", march_ledger)
+    expect_refusal(
+      "{charged_files} {through_april}",
+      "there's nothing new to bill through 2026-04-30",
+    )
+    expect printed("issue charged april {through_april}").last_items(3) == charged_april
   })
 }
 
 test "an office charge can be dropped" with scenarios {
   with_charged_march(() => {
-    expect printed("issue terms april {april}").last_items(2)
+    expect printed("issue terms april {through_april}").last_items(2)
       == ["Total fees 374.06", "Amount due 374.06"]
   })
 }
 
 test "without an office charge, the ledger is written as it was before" with scenarios {
-  with_march(() => expect read_file_bytes("book") == old_march)
+  with_march(() => expect read_file_bytes("book") == march_ledger)
 }
 
-const expenses_header = "date,project,description,amount"
 const hotel = "{expenses_header}\n2026-03-02,Atlas,\"Hotel\nTwo nights\",300\n"
-const first_hotel = "terms time --expenses spent --ledger book --first --through 2026-03-31"
-const april_hotel = "terms time --expenses spent {april}"
+const first_hotel = "terms time --expenses spent {starting_march}"
+const april_hotel = "terms time --expenses spent {through_april}"
 
 // The program wrote these when it matched descriptions byte for byte. The first has the hotel with
 // LF, and the second has it again with CRLF.
@@ -597,11 +542,11 @@ test "an expense isn't billed again when its line break changes" with scenarios 
   })
 }
 
-test "nor when its accent is encoded another way" with scenarios {
+test "an expense isn't billed again when its accent is encoded another way" with scenarios {
   (first, second) = each(("Caf\u{e9}", "Cafe\u{301}"), ("Cafe\u{301}", "Caf\u{e9}"))
   with_march(() => {
     write_file("spent", "{expenses_header}\n2026-03-02,Atlas,{first},12\n")
-    expect printed("issue terms time --expenses spent {april}").last() == "Amount due 12.00"
+    expect printed("issue terms time --expenses spent {through_april}").last() == "Amount due 12.00"
     change("spent", first, second)
     expect_refusal(
       "terms time --expenses spent --ledger book --through 2026-05-31",
@@ -637,7 +582,7 @@ test "an amount that a comma may have cut short is refused" with scenarios {
   with_example(() => {
     write_file("cut", text)
     expect_refusal(
-      "terms time {option} cut --ledger book --first --through 2026-03-31",
+      "terms time {option} cut {starting_march}",
       "cut: amount: may have been cut short by a comma, on line 2. Write the amount with a decimal point and no comma",
     )
   })
@@ -671,10 +616,10 @@ test "whenever another program changes the ledger, it's kept unless the new one 
     with scenarios {
   (how, operation) = (each(Meddling.all), each(1..=40))
   with_march(() => {
-    command = "issue terms more {april}"
+    command = "issue terms april {through_april}"
     expect run_command(command).exit_code == 0
     issued = read_file_bytes("book")
-    write_file("book", old_march)
+    write_file("book", march_ledger)
 
     process = start_command(command)
     (exit_code, meddled) = sim.pause_at_file_operation(
@@ -703,15 +648,14 @@ test "whenever another program changes the ledger, it's kept unless the new one 
 
 test "the report lists a write-down and an expense that wait, and the invoice doesn't"
     with scenarios {
-  options = "--ledger book --first --through 2026-03-31"
   with_example(() => {
-    without = run_command("invoice terms time --expenses spent {options}")
+    without = run_command("invoice terms time --expenses spent {starting_march}")
     expect without.stdout.ends_with(" 2,897.94\n")
 
     change("waived", "2026-03-03", "2062-03-03")
     write_file("spent", "{expenses_csv}2062-04-02,Atlas,Flight,900\n")
-    expect run_command("invoice {march_files} {options}") == without
-    expect run_command("report {march_files} {options}").stdout.contains("""
+    expect run_command("invoice {march_files} {starting_march}") == without
+    expect run_command("report {march_files} {starting_march}").stdout.contains("""
       Time left waiting  0:00
 
       Write-downs left waiting
@@ -727,8 +671,7 @@ test "the report lists a write-down and an expense that wait, and the invoice do
 
 test "a report has no heading for a list with nothing waiting" with scenarios {
   with_march(() => {
-    write_file("april", april_export)
-    expect printed("report terms april {april}").filter(row => row.contains("left waiting"))
+    expect printed("report terms april {through_april}").filter(row => row.contains("left waiting"))
       == ["Time left waiting 1:00"]
   })
 }
