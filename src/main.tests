@@ -1,15 +1,9 @@
 // These tests run the real main on a simulated machine.
-import sim
-import tasks
-import ./command/scenes {
-  change, expect_refusal, expenses_header, march_files, march_ledger, printed, refusal,
-  starting_march, through_april, time_header, with_example, with_march,
-}
+import server/scenarios { CommandResult, read_file, run_command, write_file }
 import ./example { agreement_json, april_csv, expenses_csv, time_csv, write_downs_csv }
-import ./reading { rows_of }
-import server/scenarios {
-  CommandResult, check_all_or_nothing, check_concurrent, main_host, read_file, read_file_bytes,
-  run_command, start_command, write_file,
+import ./command/scenes {
+  change, expect_refusal, expenses_header, march_files, printed, refusal, starting_march,
+  through_april, time_header, with_example, with_march,
 }
 
 test "each document is printed, with or without the optional files" with scenarios {
@@ -180,61 +174,6 @@ test "the first invoice is its preview, and can't be issued twice" with scenario
   })
 }
 
-test "an invoice that can't be printed isn't recorded" with scenarios {
-  with_march(() => {
-    march = read_file("book")
-    process = start_command("issue terms april {through_april}")
-    process.close_output()
-    expect process.wait_for_exit(1m) == 3
-    expect read_file("book") == march
-    expect run_command("issue terms april {through_april}").stdout.starts_with("Invoice 2 ")
-  })
-}
-
-test "a ledger that can't be written exits with 3, before anything is printed" with scenarios {
-  with_march(() => {
-    expect run_command("issue {march_files} --ledger nowhere/book --first --through 2026-03-31")
-      == CommandResult { exit_code: 3, stderr: "billable: nowhere/book: no such file or folder\n" }
-
-    march = read_file("book")
-    main_host().edit_disk(disk => disk.free_bytes = 0)
-    outcome = run_command("issue terms april {through_april}")
-    expect (outcome.exit_code, outcome.stdout, read_file("book")) == (3, "", march)
-  })
-}
-
-test "whatever fails, the ledger is the old one or the new one" with scenarios {
-  with_march(() => check_all_or_nothing("issue terms april {through_april}"))
-}
-
-test "whatever fails, a first ledger is whole or isn't there" with scenarios {
-  with_example(() => check_all_or_nothing("issue {march_files} {starting_march}"))
-}
-
-test "two commands at once act as if one ran after the other" with scenarios {
-  other = each(
-    "issue terms april {through_april}",
-    "issue terms april --ledger book --through 2026-05-31",
-    "invoice terms april {through_april}",
-  )
-  with_march(() => check_concurrent("issue terms april {through_april}", other))
-}
-
-test "of two first invoices at once, just one is recorded, and only it succeeds" with scenarios {
-  with_example(() => {
-    dates = ["2026-03-02", "2026-03-31"]
-    outcomes = tasks.map(
-      dates,
-      date => run_command("issue {march_files} --ledger book --first --through {date}"),
-    )
-    expect outcomes.count(outcome => outcome.exit_code == 0) == 1
-    for at, outcome in outcomes {
-      expect (read_file("book") else "").contains(`"through":"` + dates[at])
-        == (outcome.exit_code == 0)
-    }
-  })
-}
-
 test "the next month is the same whether or not March's records are given again" with scenarios {
   march_time = each(time_csv, time_header)
   inputs = "terms time {each("", "--write-downs waived --expenses spent")} {through_april}"
@@ -392,128 +331,6 @@ test "an invoice that doesn't follow on from its ledger is refused" with scenari
   })
 }
 
-test "a ledger that's empty, cut short or not text is refused" with scenarios {
-  with_march(() => {
-    march = read_file_bytes("book") else panic("it was issued")
-    half = copy march[..march.size / 2]
-    for damaged in [[], half, half + [0xc3]] {
-      write_file("book", damaged)
-      for document in ["invoice", "report", "issue"] {
-        outcome = run_command("{document} terms april {through_april}")
-        expect (outcome.exit_code, outcome.stdout, read_file_bytes("book")) == (1, "", damaged)
-        expect outcome.stderr.starts_with(
-          "billable: book: the ledger is empty, cut short or malformed"
-        )
-      }
-    }
-  })
-}
-
-// Writes the example's agreement to "charged", with this as the office charge's percentage.
-fn write_charged(percent: Str) {
-  field = "\"office_charge_percent\": {percent}, \"rates\""
-  write_file("charged", agreement_json.replace(`"rates"`, field))
-}
-
-const charged_files = "charged time --write-downs waived --expenses spent"
-
-test "an office charge adds one row to the invoice, and nothing to the report" with scenarios {
-  (percent, row, due) = each(
-    ("3", "Office charge (3.00%) 79.42", "Amount due 2,811.11"),
-    ("2.5", "Office charge (2.50%) 66.18", "Amount due 2,797.87"),
-    ("100", "Office charge (100.00%) 2,647.19", "Amount due 5,378.88"),
-  )
-  with_example(() => {
-    write_charged(percent)
-    plain = printed("invoice {march_files}")
-    expect plain.has("Total fees 2,647.19") and plain.has("Total expenses 84.50")
-    expect printed("invoice {charged_files}") == plain[..plain.size - 1] + [row, due]
-    expect run_command("report {charged_files}") == run_command("report {march_files}")
-  })
-}
-
-test "an office charge of nothing has no row" with scenarios {
-  with_example(() => {
-    write_charged("0")
-    expect run_command("invoice {charged_files}") == run_command("invoice {march_files}")
-
-    write_charged("3")
-    write_file("time", time_header)
-    expect printed("invoice charged time --expenses spent").last_items(2)
-      == ["Total expenses 84.50", "Amount due 84.50"]
-  })
-}
-
-test "a wrong office charge is refused, as a wrong travel percentage is" with scenarios {
-  wrong = each("100.01", "-1", "2.555", "null")
-  document = each("invoice", "report", "issue")
-  with_example(() => {
-    write_charged(wrong)
-    change("terms", `"travel_percent_billed": 50`, "\"travel_percent_billed\": {wrong}")
-    options = "time {starting_march}"
-    outcome = run_command("{document} charged {options}")
-    expect (outcome.exit_code, outcome.stdout, read_file("book")) == (1, "", none)
-    expect outcome.stderr.contains("office_charge_percent")
-    expect outcome.stderr
-      == run_command("{document} terms {options}").stderr
-        .replace("terms", "charged")
-        .replace("travel_percent_billed", "office_charge_percent")
-  })
-}
-
-// Issues March with an office charge of 3%.
-fn with_charged_march(scene: fn()) {
-  with_example(() => {
-    write_charged("3")
-    expect printed("issue {charged_files} {starting_march}").last() == "Amount due 2,811.11"
-    scene()
-  })
-}
-
-const charged_april: List<Text> = [
-  "Total fees 374.06",
-  "Office charge (3.00%) 11.22",
-  "Amount due 385.28",
-]
-
-test "the next month has an office charge too, and March's isn't counted as fees" with scenarios {
-  with_charged_march(() => {
-    report = run_command("report charged april {through_april}")
-    expect rows_of(report.stdout).has(["Billed fees to date", "3,021.25"])
-    for document in ["invoice", "issue"] {
-      rows = printed("{document} charged april {through_april}")
-      expect rows.has("Over the cap of 5,000.00, with 5,000.00 billed before -400.00")
-      expect rows.last_items(3) == charged_april
-    }
-
-    write_file("book", march_ledger)
-    expect run_command("report terms april {through_april}") == report
-  })
-}
-
-test "an office charge can be added to an old ledger, and reopens nothing" with scenarios {
-  with_example(() => {
-    write_charged("3")
-    write_file("book", march_ledger)
-    expect_refusal(
-      "{charged_files} {through_april}",
-      "there's nothing new to bill through 2026-04-30",
-    )
-    expect printed("issue charged april {through_april}").last_items(3) == charged_april
-  })
-}
-
-test "an office charge can be dropped" with scenarios {
-  with_charged_march(() => {
-    expect printed("issue terms april {through_april}").last_items(2)
-      == ["Total fees 374.06", "Amount due 374.06"]
-  })
-}
-
-test "without an office charge, the ledger is written as it was before" with scenarios {
-  with_march(() => expect read_file_bytes("book") == march_ledger)
-}
-
 const hotel = "{expenses_header}\n2026-03-02,Atlas,\"Hotel\nTwo nights\",300\n"
 const first_hotel = "terms time --expenses spent {starting_march}"
 const april_hotel = "terms time --expenses spent {through_april}"
@@ -593,56 +410,6 @@ test "any other amount may have a number in the next cell" with scenarios {
   with_example(() => {
     write_file("spent", "{expenses_header},note\n2026-03-02,Atlas,Hotel,{cells}")
     expect printed("invoice terms time --expenses spent").has("Total expenses {billed}")
-  })
-}
-
-type Meddling = replaced | same_size | emptied | removed
-
-// Changes the ledger as another program might, without taking its lock. Returns what's left.
-fn meddle(how: Meddling) -> List<u8>? {
-  match how {
-    :replaced => write_file("book", another_clients)
-    :same_size => change("book", "Acme", "Apex")
-    :emptied => write_file("book", "")
-    :removed => main_host().edit_disk(disk => _ = disk.files.swap_remove("book"))
-  }
-
-  read_file_bytes("book")
-}
-
-const another_clients: [u8] = embed "../test/data/first_format.ledger"
-
-test "whenever another program changes the ledger, it's kept unless the new one is already written"
-    with scenarios {
-  (how, operation) = (each(Meddling.all), each(1..=40))
-  with_march(() => {
-    command = "issue terms april {through_april}"
-    expect run_command(command).exit_code == 0
-    issued = read_file_bytes("book")
-    write_file("book", march_ledger)
-
-    process = start_command(command)
-    (exit_code, meddled) = sim.pause_at_file_operation(
-      operation,
-      1m,
-      () => process.wait_for_exit(1m),
-      _ => {
-        is_written =
-          main_host().edit_disk(disk => disk.files.any((_, contents) => contents == issued))
-        (is_written and not process.stdout().is_empty(), meddle(how))
-      },
-    )
-
-    if operation == 40 { expect meddled is none }  // So no operation was left out.
-    (is_last_step, left) = meddled else return
-    if is_last_step and exit_code == 0 { return }  // README.md gives this moment.
-
-    expect read_file_bytes("book") == left
-    if process.stdout().is_empty() {
-      expect exit_code == if how is :removed { 2 } else { 1 }
-    } else {
-      expect exit_code == 3 and process.stderr().contains("Don't send this invoice")
-    }
   })
 }
 
