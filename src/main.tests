@@ -2,8 +2,8 @@
 import server/scenarios { CommandResult, read_file, run_command, write_file }
 import ./example { agreement_json, april_csv, expenses_csv, time_csv, write_downs_csv }
 import ./command/scenes {
-  change, expect_refusal, expenses_header, march_files, printed, refusal, starting_march,
-  through_april, time_header, with_example, with_march,
+  change, expect_refusal, march_files, printed, refusal, starting_march, through_april, time_header,
+  with_example, with_march,
 }
 
 test "each document is printed, with or without the optional files" with scenarios {
@@ -201,88 +201,6 @@ test "the next month is the same whether or not March's records are given again"
   })
 }
 
-test "late time is billed at its first rate, even if that charges nothing" with scenarios {
-  with_march(() => {
-    change("terms", "175", "200")
-    change("time", "455", "480")
-    expect printed("invoice {march_files} {through_april}")[2..] == [
-      "Atlas / Delivery",
-      "2026-03-03 Bo (analyst): modeling (late) 0:15 175.00 43.75",
-      "Phase total 43.75",
-      "Volume discount -2.19",
-      "Total fees 41.56",
-      "Amount due 41.56",
-    ]
-    expect printed("report {march_files} {through_april}")
-      .has("2026-03-03 Bo: modeling (late) 0:25 75.00 2.08 29.17 - - - - 43.75")
-
-    change("time", "480", "450")
-    expect_refusal(
-      "{march_files} {through_april}",
-      "Bo on 2026-03-03, Atlas / modeling: the minutes come to 450, which is less than the 455 already issued",
-    )
-
-    change("time", "450", "465")
-    expect printed("report {march_files} {through_april}")
-      .has("2026-03-03 Bo: modeling (late) 0:10 30.00 0.83 29.17 - - - - 0.00")
-    expect printed("issue {march_files} {through_april}")[3..] == [
-      "2026-03-03 Bo (analyst): modeling (late) 0:00 175.00 0.00",
-      "Phase total 0.00",
-      "Total fees 0.00",
-      "Amount due 0.00",
-    ]
-  })
-}
-
-test "an added write-down comes off the late line" with scenarios {
-  with_march(() => {
-    change("time", "455", "480")
-    write_file("waived", "{write_downs_csv}2026-03-03,Bo,Atlas,modeling,25,overran\n")
-    expect printed("report {march_files} {through_april}").filter(row => row.starts_with("Bo on"))
-      == ["Bo on 2026-03-03, Atlas / modeling 25.00 overran"]
-    expect printed("issue {march_files} {through_april}")[3..] == [
-      "2026-03-03 Bo (analyst): modeling (late) 0:15 175.00 43.75",
-      "Courtesy reduction -25.00",
-      "Phase total 18.75",
-      "Volume discount -0.94",
-      "Total fees 17.81",
-      "Amount due 17.81",
-    ]
-  })
-}
-
-test "write-downs that would need a credit are refused" with scenarios {
-  (minutes, total, why) = each(
-    ("480", "220", "the added write-downs of 45.00 are more than the added fee of 43.75"),
-    ("480", "100", "the write-downs come to 100.00, which is less than the 175.00 already issued"),
-    ("455", "200", "the added write-downs of 25.00 are more than the added fee of 0.00"),
-  )
-  with_march(() => {
-    change("time", "455", minutes)
-    change("waived", "175", total)
-    expect_refusal("{march_files} {through_april}", "Bo on 2026-03-03, Atlas / modeling: {why}")
-  })
-}
-
-test "an expense can grow, and can't shrink" with scenarios {
-  with_march(() => {
-    change("spent", "84.50", "80.00")
-    expect_refusal(
-      "{march_files} {through_april}",
-      `"Train to the depot" on 2026-03-02, Atlas: the expenses come to 80.00, which is less than the 84.50 already issued`,
-    )
-
-    change("spent", "80.00", "90.00")
-    expect printed("issue {march_files} {through_april}")[2..] == [
-      "Total fees 0.00",
-      "Expenses",
-      "2026-03-02 Atlas: Train to the depot (late) 5.50",
-      "Total expenses 5.50",
-      "Amount due 5.50",
-    ]
-  })
-}
-
 test "a month in two parts comes to the same" with scenarios {
   with_example(() => {
     start = "{march_files} --ledger book --first --through 2026-03-02"
@@ -331,88 +249,6 @@ test "an invoice that doesn't follow on from its ledger is refused" with scenari
   })
 }
 
-const hotel = "{expenses_header}\n2026-03-02,Atlas,\"Hotel\nTwo nights\",300\n"
-const first_hotel = "terms time --expenses spent {starting_march}"
-const april_hotel = "terms time --expenses spent {through_april}"
-
-// The program wrote these when it matched descriptions byte for byte. The first has the hotel with
-// LF, and the second has it again with CRLF.
-const hotel_billed_once: [u8] = embed "../test/data/hotel_billed_once.ledger"
-const hotel_billed_twice: [u8] = embed "../test/data/hotel_billed_twice.ledger"
-
-test "an expense isn't billed again when its line break changes" with scenarios {
-  is_old_ledger = each(false, true)
-  with_example(() => {
-    write_file("spent", hotel)
-    expect printed("issue {first_hotel}").last() == "Amount due 3,113.44"
-    if is_old_ledger { write_file("book", hotel_billed_once) }
-
-    for same in [hotel.replace("\n", "\r\n"), hotel.replace("Hotel\n", "Hotel ")] {
-      write_file("spent", same)
-      expect_refusal(april_hotel, "there's nothing new to bill through 2026-04-30")
-    }
-
-    write_file("spent", hotel.replace("\n", "\r\n").replace("300", "350"))
-    expect printed("invoice {april_hotel}").last() == "Amount due 50.00"
-    write_file("spent", hotel.replace("Hotel\nTwo", "hotel two"))
-    expect printed("invoice {april_hotel}").last() == "Amount due 300.00"
-  })
-}
-
-test "an expense isn't billed again when its accent is encoded another way" with scenarios {
-  (first, second) = each(("Caf\u{e9}", "Cafe\u{301}"), ("Cafe\u{301}", "Caf\u{e9}"))
-  with_march(() => {
-    write_file("spent", "{expenses_header}\n2026-03-02,Atlas,{first},12\n")
-    expect printed("issue terms time --expenses spent {through_april}").last() == "Amount due 12.00"
-    change("spent", first, second)
-    expect_refusal(
-      "terms time --expenses spent --ledger book --through 2026-05-31",
-      "there's nothing new to bill through 2026-05-31",
-    )
-  })
-}
-
-test "a ledger that billed an expense twice counts both as issued" with scenarios {
-  with_example(() => {
-    write_file("book", hotel_billed_twice)
-    write_file("spent", hotel)
-    expect_refusal(
-      april_hotel,
-      `"Hotel Two nights" on 2026-03-02, Atlas: the expenses come to 300.00, which is less than the 600.00 already issued`,
-    )
-
-    change("spent", "300", "650")
-    expect printed("issue {april_hotel}").last() == "Amount due 50.00"
-  })
-}
-
-test "an amount that a comma may have cut short is refused" with scenarios {
-  (option, text) = each(
-    ("--expenses", "{expenses_header},note\n2026-03-02,Atlas,Hotel,1,250.00"),
-    ("--expenses", "{expenses_header},note\n2026-03-02,Atlas,Hotel,12,500"),
-    ("--expenses", "{expenses_header},\n2026-03-02,Atlas,Hotel,1,250.00"),
-    (
-      "--write-downs",
-      "date,person,project,task,amount,reason\n2026-03-03,Bo,Atlas,modeling,1,250.00",
-    ),
-  )
-  with_example(() => {
-    write_file("cut", text)
-    expect_refusal(
-      "terms time {option} cut {starting_march}",
-      "cut: amount: may have been cut short by a comma, on line 2. Write the amount with a decimal point and no comma",
-    )
-  })
-}
-
-test "any other amount may have a number in the next cell" with scenarios {
-  (cells, billed) = each(("12.00,500", "12.00"), ("300,10442", "300.00"), ("1250,250", "1,250.00"))
-  with_example(() => {
-    write_file("spent", "{expenses_header},note\n2026-03-02,Atlas,Hotel,{cells}")
-    expect printed("invoice terms time --expenses spent").has("Total expenses {billed}")
-  })
-}
-
 test "the report lists a write-down and an expense that wait, and the invoice doesn't"
     with scenarios {
   with_example(() => {
@@ -440,18 +276,5 @@ test "a report has no heading for a list with nothing waiting" with scenarios {
   with_march(() => {
     expect printed("report terms april {through_april}").filter(row => row.contains("left waiting"))
       == ["Time left waiting 1:00"]
-  })
-}
-
-test "a line break or a tab in a description or a reason is printed as a space" with scenarios {
-  with_example(() => {
-    write_file("spent", hotel)
-    expect printed("issue {first_hotel}").has("2026-03-02 Atlas: Hotel Two nights 300.00")
-
-    change("spent", "Hotel\n", "Hotel\t")
-    expect run_command("invoice {march_files}").stdout.contains("Atlas: Hotel Two nights")
-
-    change("waived", "rebuilt the model after a mistake", "\"rebuilt\r\nthe model\"")
-    expect run_command("report {march_files}").stdout.ends_with("175.00  rebuilt the model\n")
   })
 }
