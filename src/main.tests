@@ -1,10 +1,9 @@
-// These tests run the real main on a simulated machine.
+// Pricing without a ledger, and the command line. The rest of the command's tests are in
+// src/command/, by subject.
+
 import server/scenarios { CommandResult, read_file, run_command, write_file }
-import ./example { agreement_json, april_csv, expenses_csv, time_csv, write_downs_csv }
-import ./command/scenes {
-  change, expect_refusal, march_files, printed, refusal, starting_march, through_april, time_header,
-  with_example, with_march,
-}
+import ./example { agreement_json, expenses_csv, time_csv, write_downs_csv }
+import ./command/scenes { march_files, printed, refusal, with_example }
 
 test "each document is printed, with or without the optional files" with scenarios {
   with_example(() => {
@@ -120,24 +119,6 @@ test "a repeated option is refused, so that neither file is left off the bill" w
   })
 }
 
-test "a preview of a first invoice has the rows of an invoice with no ledger, and makes no file"
-    with scenarios {
-  with_example(() => {
-    plain = run_command("invoice {march_files}").stdout
-    expect run_command("invoice {march_files} {starting_march}") == CommandResult {
-      stdout: plain.replace(
-        "Invoice for Acme Freight, in USD",
-        "Draft invoice 1 for Acme Freight, in USD, through 2026-03-31",
-      ),
-    }
-
-    expect run_command("report {march_files} {starting_march}").stdout.starts_with(
-      "Internal revenue report for Acme Freight, in USD, invoice 1 through 2026-03-31\n"
-    )
-    expect read_file("book") is none
-  })
-}
-
 test "a ledger has to exist just when it isn't the first, and needs a date" with scenarios {
   document = each("invoice", "report", "issue")
   options = each(
@@ -151,130 +132,5 @@ test "a ledger has to exist just when it isn't the first, and needs a date" with
   with_example(() => {
     outcome = run_command("{document} {march_files} {options}")
     expect (outcome.exit_code, outcome.stdout, read_file("book")) == (2, "", none)
-  })
-}
-
-test "the first invoice is its preview, and can't be issued twice" with scenarios {
-  with_example(() => {
-    draft = run_command("invoice {march_files} {starting_march}").stdout
-    expect draft.ends_with(" 2,731.69\n")
-    expect run_command("issue {march_files} {starting_march}")
-      == CommandResult { stdout: draft.replace("Draft invoice 1", "Invoice 1") }
-
-    march = read_file("book")
-    expect run_command("issue {march_files} {starting_march}") == CommandResult {
-      exit_code: 2,
-      stderr: "billable: book: already exists, so --first can't start it\n",
-    }
-
-    expect run_command("issue {march_files} --ledger book --through 2026-03-31")
-      == refusal("there's nothing new to bill through 2026-03-31")
-    expect run_command("issue terms april").exit_code == 2
-    expect read_file("book") == march
-  })
-}
-
-test "the next month is the same whether or not March's records are given again" with scenarios {
-  march_time = each(time_csv, time_header)
-  inputs = "terms time {each("", "--write-downs waived --expenses spent")} {through_april}"
-  with_march(() => {
-    after_march = april_csv.lines()[1..].filter(row => not row.starts_with("2026-03"))
-    write_file("time", march_time + after_march.join("\n"))
-    report = printed("report {inputs}")
-    expect report.has("Time left waiting 1:00")
-    expect report.has("Original fees to date, at standard rates 4,447.50")
-    expect report.has("Billed fees to date 2,979.69")
-    expect printed("issue {inputs}") == [
-      "Invoice 2 for Acme Freight, in USD, through 2026-04-30",
-      "Time Rate Amount",
-      "Atlas / Discovery",
-      "2026-04-01 Ann (partner): interviews 1:00 400.00 400.00",
-      "Over the cap of 5,000.00, with 5,000.00 billed before -400.00",
-      "Phase total 0.00",
-      "Atlas / Delivery",
-      "2026-04-02 Bo (analyst): modeling 2:00 175.00 350.00",
-      "Phase total 350.00",
-      "Volume discount -17.50",
-      "Total fees 332.50",
-      "Amount due 332.50",
-    ]
-  })
-}
-
-test "a month in two parts comes to the same" with scenarios {
-  with_example(() => {
-    start = "{march_files} --ledger book --first --through 2026-03-02"
-    expect printed("report {start}").has("Time left waiting 7:35")
-    one = printed("issue {start}")
-    expect one.has("Atlas / Discovery") and not one.has("Atlas / Delivery")
-    expect one.last_items(6) == [
-      "Phase total 1,500.00",
-      "Total fees 1,500.00",
-      "Expenses",
-      "2026-03-02 Atlas: Train to the depot 84.50",
-      "Total expenses 84.50",
-      "Amount due 1,584.50",
-    ]
-    expect printed("issue {march_files} --ledger book --through 2026-03-31")[2..] == [
-      "Atlas / Delivery",
-      "2026-03-03 Bo (analyst): modeling 7:45 175.00 1,356.25",
-      "Courtesy reduction -175.00",
-      "Phase total 1,181.25",
-      "Volume discount -34.06",
-      "Total fees 1,147.19",
-      "Amount due 1,147.19",
-    ]
-  })
-}
-
-test "an invoice that doesn't follow on from its ledger is refused" with scenarios {
-  with_march(() => {
-    expect_refusal(
-      "terms april --ledger book --through 2026-03-30",
-      "2026-03-30 is before the previous invoice's date, 2026-03-31",
-    )
-
-    for (from, to, why) in [
-      ("USD", "EUR", "the ledger is in USD, and not in EUR"),
-      ("Acme", "Apex", "the ledger is for Acme Freight, and not for Apex Freight"),
-      (
-        "Discovery",
-        "Research",
-        "the ledger has billed the phase Atlas / Discovery, which the agreement doesn't have",
-      ),
-    ] {
-      write_file("changed", agreement_json.replace(from, to))
-      expect_refusal("changed april {through_april}", why)
-    }
-  })
-}
-
-test "the report lists a write-down and an expense that wait, and the invoice doesn't"
-    with scenarios {
-  with_example(() => {
-    without = run_command("invoice terms time --expenses spent {starting_march}")
-    expect without.stdout.ends_with(" 2,897.94\n")
-
-    change("waived", "2026-03-03", "2062-03-03")
-    write_file("spent", "{expenses_csv}2062-04-02,Atlas,Flight,900\n")
-    expect run_command("invoice {march_files} {starting_march}") == without
-    expect run_command("report {march_files} {starting_march}").stdout.contains("""
-      Time left waiting  0:00
-
-      Write-downs left waiting
-        2062-03-03  Bo, Atlas / modeling  175.00
-
-      Expenses left waiting
-        2062-04-02  Atlas: Flight  900.00
-
-      Original fees to date
-      """)
-  })
-}
-
-test "a report has no heading for a list with nothing waiting" with scenarios {
-  with_march(() => {
-    expect printed("report terms april {through_april}").filter(row => row.contains("left waiting"))
-      == ["Time left waiting 1:00"]
   })
 }
