@@ -123,7 +123,7 @@ test "each way of rounding is read by the name that README.md gives it" {
   expect read_agreement(text).increment.rounding == rounding
 }
 
-test "a negative amount, or part of a cent, is refused in a record too" {
+test "a negative amount, or part of a cent, is refused in a write-down or an expense" {
   amount = each("-1", "1.005")
   expect read_write_downs(
     "date,person,project,task,amount,reason\n2026-03-02,Bo,Atlas,build,{amount},late"

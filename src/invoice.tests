@@ -151,7 +151,7 @@ test "nothing on an invoice depends on a standard rate or a write-down's reason"
 }
 
 // The proof starts from a bill, so this covers the pricing that comes before it.
-test "nor does anything on a generated one" (
+test "nothing on a generated invoice depends on a standard rate or a write-down's reason" (
   deal: Deal,
   times: List<Time>,
   other_standard_cents: [u32; 3],
@@ -212,7 +212,7 @@ test "a ledger's invoice has its number and date, and marks what's late" {
   ]
 }
 
-test "a ledger's invoice shows nothing internal either" (
+test "a ledger's invoice doesn't depend on a standard rate, a reason or the time that waits" (
   standard_cents: u32,
   reason: Text,
   waiting: u32,

@@ -205,7 +205,7 @@ test "an expense is billed once, however its text is encoded each time" (
   expect due_again(naming, text_of(before), text_of(after)) == 0
 }
 
-test "any other difference in its text makes a new expense" {
+test "a difference in an expense's text, other than its encoding, makes a new expense" {
   (naming, one, other) = (each(Naming.all), each(Piece.all), each(Piece.all))
   for before in one.spellings() {
     for after in other.spellings() {

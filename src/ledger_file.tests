@@ -21,7 +21,7 @@ const first_format: [u8] = embed "../test/data/first_format.ledger"
 
 test "a ledger in the first format is read" { expect read(first_format) == ledger_with("Café") }
 
-test "a ledger with no office charge is still written in it" {
+test "a ledger with no office charge is still written in the first format" {
   expect write(ledger_with("Café")) == first_format.utf8_lossy()
 }
 
@@ -34,7 +34,7 @@ test "a ledger that's cut short anywhere is refused" {
   for size in 0..saved.size { expect read(saved.bytes[..size]) fails Malformed { .. } }
 }
 
-test "so is one with any byte changed" {
+test "a ledger with any byte changed is refused" {
   saved = write(ledger_with("Café"))
   bit: u8 = each(1, 2, 32, 128)
   for at in 0..saved.size {
@@ -44,6 +44,6 @@ test "so is one with any byte changed" {
   }
 }
 
-test "so is other JSON" {
+test "JSON that isn't a ledger is refused" {
   expect read(each("\{}", "[]", "null", `{"crc32":2745614147,"ledger":{}}`)) fails Malformed { .. }
 }

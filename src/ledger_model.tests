@@ -224,7 +224,7 @@ test "each invoice matches the model, while the agreement changes" (
   _ = check_months([one.untied(), other.untied()], months)
 }
 
-test "so does each while the office charge stays for a while, goes and comes back" (
+test "each invoice matches the model, while the office charge stays, goes and comes back" (
   deal: Deal,
   months: Months,
 ) {

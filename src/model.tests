@@ -204,7 +204,7 @@ test "each line, each phase and the whole bill match the model at every step" (
 }
 
 // This makes sure that the later steps are reached.
-test "so do those of a bill whose rates can't tie" (
+test "a bill whose rates can't tie matches the model at every step" (
   deal: Deal,
   times: List<Time>,
   costs: List<Cost>,

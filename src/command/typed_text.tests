@@ -34,7 +34,8 @@ test "an amount that a comma may have cut short is refused" with scenarios {
   })
 }
 
-test "any other amount may have a number in the next cell" with scenarios {
+test "an amount that a comma can't have cut short may have a number in the next cell"
+    with scenarios {
   (cells, billed) = each(("12.00,500", "12.00"), ("300,10442", "300.00"), ("1250,250", "1,250.00"))
   with_example(() => {
     write_file("spent", "{expenses_header},note\n2026-03-02,Atlas,Hotel,{cells}")
