@@ -3,13 +3,12 @@
 
 import server/scenarios { CommandResult, read_file, run_command, write_file }
 import ./example { agreement_json, expenses_csv, time_csv, write_downs_csv }
-import ./command/scenes { march_files, printed, refusal, with_example }
+import ./command/scenes { change, march_files, printed, refusal, with_example }
 
 test "each document is printed, with or without the optional files" with scenarios {
   with_example(() => {
     expect run_command("invoice terms time").stdout.ends_with(" 2,813.44\n")
-    expect run_command("invoice terms time --write-downs waived --expenses spent").stdout
-      .ends_with(" 2,731.69\n")
+    expect run_command("invoice {march_files}").stdout.ends_with(" 2,731.69\n")
     expect run_command("report terms time").stdout.starts_with("Internal revenue report")
   })
 }
@@ -17,11 +16,21 @@ test "each document is printed, with or without the optional files" with scenari
 test "the command prints the library's document, and nothing else" with scenarios {
   bill = example.bill()
   with_example(() => {
-    files = "terms time --write-downs waived --expenses spent"
-    expect run_command("invoice {files}")
+    expect run_command("invoice {march_files}")
       == CommandResult { exit_code: 0, stdout: billable.client_invoice(bill) }
-    expect run_command("report {files}")
+    expect run_command("report {march_files}")
       == CommandResult { exit_code: 0, stdout: billable.internal_report(bill) }
+  })
+}
+
+test "a cap of null is no cap" with scenarios {
+  with_example(() => {
+    change("terms", `"cap": 5000`, `"cap": null`)
+    rows = printed("invoice terms time")
+    expect not rows.any(row => row.contains("Over the cap"))
+    expect rows.last_items(3)
+      == ["Volume discount -51.81", "Total fees 2,984.44", "Amount due 2,984.44"]
+    expect not printed("report terms time").any(row => row.contains("Capped phases"))
   })
 }
 
@@ -132,5 +141,18 @@ test "a ledger has to exist just when it isn't the first, and needs a date" with
   with_example(() => {
     outcome = run_command("{document} {march_files} {options}")
     expect (outcome.exit_code, outcome.stdout, read_file("book")) == (2, "", none)
+  })
+}
+
+test "options that need each other are refused alone, before any file is read" with scenarios {
+  (command, why) = each(
+    ("issue none none", "issue needs --ledger and --through"),
+    ("issue none none --first", "--first needs --ledger"),
+    ("issue none none --ledger book", "--ledger and --through go together"),
+    ("report none none --first --through 2026-03-31", "--ledger and --through go together"),
+  )
+  with_example(() => {
+    expect run_command(command)
+      == CommandResult { exit_code: 2, stderr: "billable: {why} (see --help)\n" }
   })
 }

@@ -1,8 +1,10 @@
 // Time, write-downs and expenses that change after they were issued.
 
 import server/scenarios { write_file }
-import /src/example { write_downs_csv }
-import ./scenes { change, expect_refusal, march_files, printed, through_april, with_march }
+import /src/example { time_csv, write_downs_csv }
+import ./scenes {
+  change, expect_refusal, march_files, printed, through_april, time_header, with_march,
+}
 
 test "late time is billed at its first rate, even if that charges nothing" with scenarios {
   with_march(() => {
@@ -37,6 +39,17 @@ test "late time is billed at its first rate, even if that charges nothing" with 
   })
 }
 
+test "rows that are pasted twice are billed as late time" with scenarios {
+  with_march(() => {
+    write_file("time", time_csv + time_csv.trim_prefix(time_header))
+    rows = printed("issue terms time {through_april}")
+    expect rows.count(row => row.contains("(late)")) == 4
+    expect rows.filter(row => row.starts_with("Atlas /") or row.starts_with("Phase total"))
+      == ["Atlas / Discovery", "Phase total 0.00", "Atlas / Delivery", "Phase total 1,312.50"]
+    expect rows.last() == "Amount due 1,246.87"
+  })
+}
+
 test "an added write-down comes off the late line" with scenarios {
   with_march(() => {
     change("time", "455", "480")
@@ -51,6 +64,23 @@ test "an added write-down comes off the late line" with scenarios {
       "Total fees 17.81",
       "Amount due 17.81",
     ]
+  })
+}
+
+test "the write-downs that are given for a daily task are taken as its whole total" with scenarios {
+  (earlier, reduction, due) = each(
+    ("date,person,project,task,amount,reason\n", "25.00", "350.31"),
+    (write_downs_csv, "200.00", "184.06"),
+  )
+  with_march(() => {
+    write_file("time", "{time_header}2026-03-03,Bo,Atlas,modeling,600\n")
+    write_file("waived", "{earlier}2026-03-03,Bo,Atlas,modeling,200,overran\n")
+    rows = printed("issue terms time --write-downs waived {through_april}")
+    expect rows[3..5] == [
+      "2026-03-03 Bo (analyst): modeling (late) 2:15 175.00 393.75",
+      "Courtesy reduction -{reduction}",
+    ]
+    expect rows.last() == "Amount due {due}"
   })
 }
 

@@ -3,8 +3,8 @@
 import server/scenarios { CommandResult, read_file, run_command, write_file }
 import /src/example { agreement_json, april_csv, expenses_csv, time_csv }
 import ./scenes {
-  change, expect_refusal, march_files, printed, refusal, starting_march, through_april, time_header,
-  with_example, with_march,
+  change, expect_refusal, expenses_header, march_files, printed, refusal, starting_march,
+  through_april, time_header, with_example, with_march,
 }
 
 test "a preview of a first invoice has the rows of an invoice with no ledger, and makes no file"
@@ -120,6 +120,31 @@ test "an invoice that doesn't follow on from its ledger is refused" with scenari
   })
 }
 
+test "a phase under a new name starts its cap afresh, if the old name is kept" with scenarios {
+  with_march(() => {
+    change(
+      "terms",
+      `"Delivery": {}`,
+      `"Delivery": {}, "Discovery 1": { "cap": 5000, "billed_before": 3500 }`,
+    )
+    change("terms", `"phase": "Discovery"`, `"phase": "Discovery 1"`)
+    expect printed("issue terms april {through_april}").last() == "Amount due 754.06"
+  })
+}
+
+test "a phase that was billed for nothing can't be renamed" with scenarios {
+  with_example(() => {
+    write_file("time", "{time_header}2026-03-03,Bo,Atlas,modeling,0\n")
+    expect printed("issue terms time {starting_march}").last() == "Amount due 0.00"
+
+    change("terms", "Delivery", "Build")
+    expect_refusal(
+      "terms april {through_april}",
+      "the ledger has billed the phase Atlas / Delivery, which the agreement doesn't have",
+    )
+  })
+}
+
 test "the report lists a write-down and an expense that wait, and the invoice doesn't"
     with scenarios {
   with_example(() => {
@@ -147,5 +172,15 @@ test "a report has no heading for a list with nothing waiting" with scenarios {
   with_march(() => {
     expect printed("report terms april {through_april}").filter(row => row.contains("left waiting"))
       == ["Time left waiting 1:00"]
+  })
+}
+
+test "there's no report if all that's new is waiting" with scenarios {
+  with_march(() => {
+    write_file("spent", "{expenses_header}\n2062-04-02,Atlas,Flight,900\n")
+    expect_refusal(
+      "terms time --expenses spent {through_april}",
+      "there's nothing new to bill through 2026-04-30",
+    )
   })
 }

@@ -1,9 +1,9 @@
-// What people type in a CSV cell: commas in amounts, line breaks and accents.
+// What people type in a CSV file: quotes, commas in amounts, line breaks and accents.
 
 import server/scenarios { run_command, write_file }
 import ./scenes {
-  change, expect_refusal, expenses_header, march_files, printed, starting_march, through_april,
-  with_example, with_march,
+  change, expect_refusal, expenses_header, march_files, printed, refusal, starting_march,
+  through_april, time_header, with_example, with_march,
 }
 
 const hotel = "{expenses_header}\n2026-03-02,Atlas,\"Hotel\nTwo nights\",300\n"
@@ -14,6 +14,25 @@ const april_hotel = "terms time --expenses spent {through_april}"
 // LF, and the second has it again with CRLF.
 const hotel_billed_once: [u8] = embed "../../test/data/hotel_billed_once.ledger"
 const hotel_billed_twice: [u8] = embed "../../test/data/hotel_billed_twice.ledger"
+
+test "two columns with one name are refused, and so is a space outside a cell's quotes"
+    with scenarios {
+  (text, why) = each(
+    ("date,person,project,task,minutes,note,note\n", "two columns have the same name, on line 1"),
+    (
+      "{time_header}2026-03-02, \"Ann\",Atlas,interviews,60",
+      "an unquoted cell contains a quote, on line 2 (put the whole cell in quotes, and double any quote inside it)",
+    ),
+    (
+      "{time_header}2026-03-02,\"Ann\" ,Atlas,interviews,60",
+      "there's text after a cell's closing quote, on line 2 (a quote inside a quoted cell has to be doubled)",
+    ),
+  )
+  with_example(() => {
+    write_file("time", text)
+    expect run_command("invoice terms time") == refusal("time: {why}")
+  })
+}
 
 test "an amount that a comma may have cut short is refused" with scenarios {
   (option, text) = each(
@@ -99,5 +118,34 @@ test "a ledger that billed an expense twice counts both as issued" with scenario
 
     change("spent", "300", "650")
     expect printed("issue {april_hotel}").last() == "Amount due 50.00"
+  })
+}
+
+test "a line break at the end of a description makes a new expense, and a space doesn't"
+    with scenarios {
+  inputs = "terms time --expenses spent {through_april}"
+  with_march(() => {
+    change("spent", "Train to the depot", "\"Train to the depot\n\"")
+    expect printed("invoice {inputs}").last() == "Amount due 84.50"
+
+    change("spent", "depot\n", "depot ")
+    expect_refusal(inputs, "there's nothing new to bill through 2026-04-30")
+  })
+}
+
+test "a person whose accent is encoded another way is another person" with scenarios {
+  (composed, decomposed) = ("Jos\u{e9}", "Jose\u{301}")
+  with_example(() => {
+    for file in ["terms", "time"] { change(file, "Bo", composed) }
+    expect printed("issue terms time {starting_march}").last() == "Amount due 2,813.44"
+
+    change("time", composed, decomposed)
+    expect_refusal(
+      "terms time {through_april}",
+      "{decomposed} on 2026-03-02, Atlas / interviews: the agreement's staff doesn't include this person",
+    )
+
+    change("terms", composed, decomposed)
+    expect printed("issue terms time {through_april}").last() == "Amount due 1,288.43"
   })
 }
