@@ -60,7 +60,7 @@ pub type Step = fees.Step
 // A client's ledger.
 pub type Ledger = ledger.Ledger
 pub type IssuedInvoice = ledger.IssuedInvoice
-pub type IssuedLine = increases.IssuedLine
+pub type IssuedLine = ledger.IssuedLine
 pub type Issued = issuing.Issued
 pub type Period = billing.Period
 

@@ -3,29 +3,11 @@
 
 import ./agreement { Agreement }
 import ./expenses { Expense, ExpenseId, cents_on }
-import ./lines { Line, LineTerms, Unpriced, WriteDown }
+import ./ledger { IssuedLine }
+import ./lines { Line, Unpriced, WriteDown }
 import ./money { Amount, Minutes, Money, TooLarge }
 import ./rates { RateCard }
 import ./timesheet { DailyTask, Entry }
-
-// What one invoice billed of a daily task. The minutes are those that were recorded.
-pub data IssuedLine {
-  work: DailyTask,
-  terms: LineTerms,
-  minutes: Minutes,
-  write_downs: List<WriteDown>,
-}
-
-pub fn IssuedLine.new(line: Line) -> IssuedLine {
-  claim result.is_record_of(line)
-
-  IssuedLine {
-    work: line.work,
-    terms: line.terms(),
-    minutes: line.recorded_minutes,
-    write_downs: line.write_downs,
-  }
-}
 
 // Billing the record would take back some of what was issued, and there are no credits.
 pub type NeedsCredit =
@@ -64,7 +46,7 @@ pub fn new_lines(
 
   claim if succeeds {
     every entry in entries {
-      has_work(issued, entry.work) or result.any(line => line.work == entry.work)
+      ledger.has_work(issued, entry.work) or result.any(line => line.work == entry.work)
     }
   }
 
@@ -101,7 +83,7 @@ pub fn new_lines(
     }
 
     invariant every done in days[..at] {
-      has_work(issued, done.work) or priced.any(line => line.work == done.work)
+      ledger.has_work(issued, done.work) or priced.any(line => line.work == done.work)
     }
 
     invariant every work: DailyTask {
@@ -114,7 +96,7 @@ pub fn new_lines(
     }
 
     own = history.get(day.work) else []
-    prove own.sum(line => line.minutes) == minutes_on(issued, day.work)
+    prove own.sum(line => line.minutes) == ledger.minutes_on(issued, day.work)
     prove not timesheet.has_work(days[..at], day.work)
     if next_line(terms, card, own, day, by_work.get(day.work) else []) is some(line) {
       priced.push(line)
@@ -268,26 +250,11 @@ fn totals_by_id(spent: [Expense]) -> Map<ExpenseId, Amount> fails TooLarge {
   totals
 }
 
-pub spec fn IssuedLine.is_record_of(self, line: Line) -> Bool {
-  @work == line.work
-    and line.is_on(@terms)
-    and @minutes == line.recorded_minutes
-    and @write_downs == line.write_downs
-}
-
-pub spec fn has_work(issued: [IssuedLine], work: DailyTask) -> Bool {
-  issued.any(line => line.work == work)
-}
-
-pub spec fn minutes_on(issued: [IssuedLine], work: DailyTask) -> Int {
-  issued.sum(line => if line.work == work { line.minutes } else { 0 })
-}
-
 // How far the entries take a daily task beyond what was issued. One that they leave out is as it
 // was.
 pub spec fn added_minutes(issued: [IssuedLine], entries: [Entry], work: DailyTask) -> Int {
   if timesheet.has_work(entries, work) {
-    timesheet.minutes_on(entries, work) - minutes_on(issued, work)
+    timesheet.minutes_on(entries, work) - ledger.minutes_on(issued, work)
   } else {
     0
   }

@@ -7,8 +7,8 @@ import ./agreement { Agreement }
 import ./billing { Bill, Period }
 import ./expenses { Expense, ExpenseId }
 import ./fees { Step }
-import ./increases { IssuedLine }
-import ./ledger { Ledger }
+import ./increases
+import ./ledger { IssuedLine, Ledger }
 import ./lines { WriteDown }
 import ./money
 import ./phases { PhaseBill, PhaseId, PhaseTotal }
@@ -162,11 +162,11 @@ pub spec fn holds_each_once(
   spent: [Expense],
 ) -> Bool {
   (every work: DailyTask {
-    increases.minutes_on(now.all_lines(), work)
+    ledger.minutes_on(now.all_lines(), work)
       == if work.date <= through and timesheet.has_work(entries, work) {
         timesheet.minutes_on(entries, work)
       } else {
-        increases.minutes_on(before.all_lines(), work)
+        ledger.minutes_on(before.all_lines(), work)
       }
   })
     and every id: ExpenseId {
@@ -261,7 +261,7 @@ spec fn has_next_lines(
     }
   })
     and (every entry in entries {
-      increases.has_work(issued, entry.work) or billing.has_line_for(bills, entry.work)
+      ledger.has_work(issued, entry.work) or billing.has_line_for(bills, entry.work)
     })
     and every work: DailyTask {
       phases.minutes_on(bills, work) == increases.added_minutes(issued, entries, work)

@@ -8,9 +8,8 @@ import ./agreement { Agreement }
 import ./billing { Bill }
 import ./expenses { Expense }
 import ./fees { Fees }
-import ./increases { IssuedLine }
-import ./lines { Line }
-import ./money { Amount, Percent }
+import ./lines { Line, LineTerms, WriteDown }
+import ./money { Amount, Minutes, Percent }
 import ./phases { PhaseBill, PhaseTotal }
 import ./timesheet { DailyTask }
 
@@ -36,6 +35,25 @@ pub data IssuedInvoice {
 // Without an office charge, a ledger is written just as it was before there was one.
 pub IssuedInvoice is Json { omits_defaults = true }
 
+// What one invoice billed of a daily task. The minutes are those that were recorded.
+pub data IssuedLine {
+  work: DailyTask,
+  terms: LineTerms,
+  minutes: Minutes,
+  write_downs: List<WriteDown>,
+}
+
+pub fn IssuedLine.new(line: Line) -> IssuedLine {
+  claim result.is_record_of(line)
+
+  IssuedLine {
+    work: line.work,
+    terms: line.terms(),
+    minutes: line.recorded_minutes,
+    write_downs: line.write_downs,
+  }
+}
+
 pub fn Ledger.new(terms: Agreement) -> Ledger {
   claim result.invoices.is_empty()
 
@@ -48,7 +66,7 @@ internal fn Ledger.record(edit self, bill: Bill, through: time.Date) {
   billed = bill.phases.flat_map(phase => phase.lines)
   recorded = billed.map(line => IssuedLine(line))
   prove every work: DailyTask {
-    increases.minutes_on(recorded, work) == phases.minutes_on(bill.phases, work)
+    minutes_on(recorded, work) == phases.minutes_on(bill.phases, work)
   } by {
     joining_keeps_minutes(bill.phases, work)
   }
@@ -137,6 +155,21 @@ spec fn IssuedInvoice.is_record_of(self, bill: Bill) -> Bool {
     and @lines.size == billed.size
     and (every at, line in billed { @lines[at].is_record_of(line) })
     and every work: DailyTask {
-      increases.minutes_on(@lines, work) == phases.minutes_on(bill.phases, work)
+      minutes_on(@lines, work) == phases.minutes_on(bill.phases, work)
     }
+}
+
+pub spec fn IssuedLine.is_record_of(self, line: Line) -> Bool {
+  @work == line.work
+    and line.is_on(@terms)
+    and @minutes == line.recorded_minutes
+    and @write_downs == line.write_downs
+}
+
+pub spec fn has_work(issued: [IssuedLine], work: DailyTask) -> Bool {
+  issued.any(line => line.work == work)
+}
+
+pub spec fn minutes_on(issued: [IssuedLine], work: DailyTask) -> Int {
+  issued.sum(line => if line.work == work { line.minutes } else { 0 })
 }

@@ -12,8 +12,8 @@ proof fn joining_keeps_minutes(bills: [PhaseBill], work: DailyTask) {
 pub proof fn grows_by_the_bill(now: Ledger, earlier: Ledger, bill: Bill, through: time.Date) {
   require now.extends(earlier, bill, through)
   claim every work: DailyTask {
-    increases.minutes_on(now.all_lines(), work)
-      == increases.minutes_on(earlier.all_lines(), work) + phases.minutes_on(bill.phases, work)
+    minutes_on(now.all_lines(), work)
+      == minutes_on(earlier.all_lines(), work) + phases.minutes_on(bill.phases, work)
   }
 
   claim now.all_expenses() == earlier.all_expenses() + bill.expenses
