@@ -5,9 +5,9 @@ pub module
 import time
 import ./src/agreement
 import ./src/billing
+import ./src/credits
 import ./src/expenses
 import ./src/fees
-import ./src/increases
 import ./src/inputs
 import ./src/invoice
 import ./src/issuing
@@ -72,7 +72,7 @@ pub type Reason = lines.Reason
 pub type UnknownProject = expenses.UnknownProject
 pub type TooLarge = money.TooLarge
 pub type Unissued = issuing.Unissued
-pub type NeedsCredit = increases.NeedsCredit
+pub type NeedsCredit = credits.NeedsCredit
 
 pub fn read_agreement(json: Str) -> Agreement fails Malformed { inputs.read_agreement(json) }
 pub fn read_entries(csv: Str) -> List<Entry> fails Malformed { inputs.read_entries(csv) }

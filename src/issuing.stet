@@ -3,11 +3,12 @@
 part proofs/issuing
 
 import time
+import ./added_expenses
+import ./added_time
 import ./agreement { Agreement }
 import ./billing { Bill, Period }
 import ./expenses { Expense, ExpenseId }
 import ./fees { Step }
-import ./increases
 import ./ledger { IssuedLine, Ledger }
 import ./lines { WriteDown }
 import ./money
@@ -135,11 +136,11 @@ fn bill_increases(
 
   earlier = book.phases()
   by_phase =
-    phases.gather(terms, increases.new_lines(book.lines(), terms, entries, write_downs), earlier)
+    phases.gather(terms, added_time.new_lines(book.lines(), terms, entries, write_downs), earlier)
   billing.total_up(
     terms,
     by_phase,
-    increases.new_expenses(book.expenses(), spent),
+    added_expenses.new_rows(book.expenses(), spent),
     earlier,
     book.fees_charged_at(terms.office_charge_percent),
   )
@@ -243,7 +244,8 @@ pub spec fn bills_increases(
     )
     and bill.is_consistent()
     and every id: ExpenseId {
-      expenses.cents_on(bill.expenses, id) == increases.added_cents(book.all_expenses(), spent, id)
+      expenses.cents_on(bill.expenses, id)
+        == added_expenses.added_cents(book.all_expenses(), spent, id)
     }
 }
 
@@ -256,7 +258,7 @@ spec fn has_next_lines(
 ) -> Bool {
   (every phase in bills {
     phase.lines.size > 0 and every line in phase.lines {
-      increases.is_next_line(line, issued, terms, entries, write_downs)
+      added_time.is_next_line(line, issued, terms, entries, write_downs)
         and phases.phase_of(line) == phase.id
     }
   })
@@ -264,7 +266,7 @@ spec fn has_next_lines(
       ledger.has_work(issued, entry.work) or billing.has_line_for(bills, entry.work)
     })
     and every work: DailyTask {
-      phases.minutes_on(bills, work) == increases.added_minutes(issued, entries, work)
+      phases.minutes_on(bills, work) == added_time.added_minutes(issued, entries, work)
     }
 }
 

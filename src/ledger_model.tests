@@ -1,9 +1,9 @@
 // Issues generated months, and compares each with a slow model of the ledger's rules.
 
 import ./billing { Bill }
+import ./credits { NeedsCredit }
 import ./deals { Cost, Deal, Few, Slot, Stage, Time }
 import ./expenses { Expense }
-import ./increases { NeedsCredit }
 import ./issuing { Unissued }
 import ./ledger { Ledger }
 import ./ledger_file

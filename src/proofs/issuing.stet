@@ -12,7 +12,7 @@ proof fn each_is_held_once(
 ) {
   require now.extends(before, bill, through)
   require every work: DailyTask {
-    phases.minutes_on(bill.phases, work) == increases.added_minutes(
+    phases.minutes_on(bill.phases, work) == added_time.added_minutes(
       before.all_lines(),
       entries.filter(entry => entry.work.date <= through),
       work,
@@ -20,7 +20,7 @@ proof fn each_is_held_once(
   }
 
   require every id: ExpenseId {
-    expenses.cents_on(bill.expenses, id) == increases.added_cents(
+    expenses.cents_on(bill.expenses, id) == added_expenses.added_cents(
       before.all_expenses(),
       spent.filter(expense => expense.date <= through),
       id,

@@ -1,6 +1,7 @@
 import ./agreement { Person, Task }
+import ./money { Amount }
 import ./rates { Rate }
-import ./samples { entry, march, plain_agreement, work, write_down }
+import ./samples { entry, plain_agreement, work, write_down }
 import ./timesheet { Increment }
 
 fn first_terms() -> Agreement {
@@ -80,28 +81,6 @@ test "an added write-down keeps its own reason, wherever it is in the file" {
   expect added_by([waived(3, "rain"), waived(5, "slow"), waived(10, "lost")]) == [waived(3, "rain")]
   expect added_by([waived(12, "lost"), waived(5, "slow")]) == [waived(2, "lost")]
   expect added_by([waived(12, "one"), waived(5, "two")]) == [waived(2, "one")]
-}
-
-fn fare(amount: Amount) -> Expense {
-  Expense { date: march(2), project: "Atlas", description: "Train", amount }
-}
-
-test "a new expense keeps its rows, and differs from an old one in any of three ways" {
-  other = each(
-    Expense { ..fare(0), date: march(3) },
-    Expense { ..fare(40), project: "Borealis" },
-    Expense { ..fare(40), description: "Taxi" },
-  )
-  expect new_expenses([fare(40)], [other, fare(40), other]) == [other, other]
-}
-
-test "an expense that grew gets one row, however either total is split" {
-  taxi = Expense { ..fare(9), description: "Taxi" }
-  issued = [fare(40), fare(44.50)]
-  expect new_expenses(issued, [fare(30), taxi, fare(30), fare(30)]) == [fare(5.50), taxi]
-  expect new_expenses(issued, [fare(84.50)]).is_empty()
-  expect new_expenses(issued, []).is_empty()
-  expect new_expenses(issued, [fare(40)]) fails NeedsCredit.lower_expense(_, 40, 84.50)
 }
 
 test "a write-down for a task that has never had any time is refused" {

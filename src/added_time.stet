@@ -1,35 +1,14 @@
-// Works out what the records add to those that were issued. The files give the whole total so far
-// of whatever they name, and what they leave out stays as it was.
+// Works out what the entries add to the time that was issued. They give the whole total so far of
+// each daily task that they name, and one that they leave out stays as it was.
 
+import ./added_write_downs
 import ./agreement { Agreement }
-import ./expenses { Expense, ExpenseId, cents_on }
+import ./credits { NeedsCredit }
 import ./ledger { IssuedLine }
 import ./lines { Line, Unpriced, WriteDown }
-import ./money { Amount, Minutes, Money, TooLarge }
+import ./money { Minutes }
 import ./rates { RateCard }
 import ./timesheet { DailyTask, Entry }
-
-// Billing the record would take back some of what was issued, and there are no credits.
-pub type NeedsCredit =
-  | fewer_minutes(work: DailyTask, given: Minutes, issued: Minutes)
-  | lower_write_downs(work: DailyTask, given: Amount, issued: Amount)
-  | written_down_beyond(work: DailyTask, added: Amount, fee: Amount)
-  | lower_expense(id: ExpenseId, given: Amount, issued: Amount)
-
-NeedsCredit is Shown {
-  fn text(self) -> Text {
-    match self {
-      :fewer_minutes(work, given, issued) =>
-        "{work}: the minutes come to {given}, which is less than the {issued} already issued"
-      :lower_write_downs(work, given, issued) =>
-        "{work}: the write-downs come to {given}, which is less than the {issued} already issued"
-      :written_down_beyond(work, added, fee) =>
-        "{work}: the added write-downs of {added} are more than the added fee of {fee}"
-      :lower_expense(id, given, issued) =>
-        "{id}: the expenses come to {given}, which is less than the {issued} already issued"
-    }
-  }
-}
 
 // Returns a line for each daily task that's new or has grown, in order.
 pub fn new_lines(
@@ -147,107 +126,16 @@ fn late_line(issued: [IssuedLine], minutes: Minutes?, write_downs: [WriteDown]) 
   whole = minutes else before
   if whole < before { fail NeedsCredit.fewer_minutes(first.work, whole, before) }
 
-  added = added_write_downs(first.work, issued.flat_map(line => line.write_downs), write_downs)
+  added =
+    added_write_downs.new_rows(first.work, issued.flat_map(line => line.write_downs), write_downs)
   if whole == before and added.is_empty() { return none }
 
   first.terms.price(Entry { work: first.work, minutes: whole }, added, before) catch Unpriced {
     reason: :written_down_beyond(fee),
     ..,
   } {
-    fail NeedsCredit.written_down_beyond(first.work, total_amount(added), fee)
+    fail NeedsCredit.written_down_beyond(first.work, added_write_downs.total(added), fee)
   }
-}
-
-// Only the totals decide how much is added. The reasons decide which rows the report puts it on.
-fn added_write_downs(work: DailyTask, issued: [WriteDown], given: [WriteDown]) -> List<WriteDown> {
-  claim if succeeds { written_down(result) == increase(issued, given) }
-  claim if succeeds { result.is_empty() or written_down(result) > 0 }
-
-  if given.is_empty() { return [] }
-
-  (before, whole) = (total_amount(issued), total_amount(given))
-  if whole < before { fail NeedsCredit.lower_write_downs(work, whole, before) }
-
-  var unmatched = Map<Text, Amount>()
-  for write_down in issued {
-    so_far = unmatched.get(write_down.reason) else 0
-    unmatched[write_down.reason] = money.add(so_far, write_down.amount)
-  }
-
-  var added = List<WriteDown>(), left: Amount = whole - before
-  for at, write_down in given {
-    invariant written_down(added) + left == whole - before
-    invariant left == 0 or left <= written_down(given[at..]) - unmatched.values().sum()
-
-    same_reason = unmatched.get(write_down.reason) else 0
-    matched = min(same_reason, write_down.amount)
-    unmatched[write_down.reason] = same_reason - matched
-    amount = min(write_down.amount - matched, left)
-    left -= amount
-    if amount > 0 { added.push(WriteDown { ..write_down, amount }) }
-  }
-
-  added
-}
-
-fn total_amount(write_downs: [WriteDown]) -> Amount fails TooLarge {
-  money.total(write_downs.map(write_down => write_down.amount))
-}
-
-// Returns each expense that's new, and one row for the increase of each that has grown.
-pub fn new_expenses(issued: [Expense], given: [Expense]) -> List<Expense> {
-  claim if succeeds {
-    every id: ExpenseId { cents_on(result, id) == added_cents(issued, given, id) }
-  }
-
-  before = totals_by_id(issued)
-  whole = totals_by_id(given)
-  var rows = List<Expense>(), seen = Set<ExpenseId>()
-  for at, expense in given {
-    invariant every id: ExpenseId {
-      seen.has(id) == (before.has(id) and expenses.has_any(given[..at], id))
-    }
-
-    invariant every id: ExpenseId {
-      cents_on(rows, id)
-        == if not before.has(id) {
-          cents_on(given[..at], id)
-        } else if seen.has(id) {
-          cents_on(given, id) - cents_on(issued, id)
-        } else {
-          0
-        }
-    }
-
-    id = expense.id()
-    billed = before.get(id) else {
-      rows.push(expense)
-      continue
-    }
-
-    if not seen.add(id) { continue }
-    if whole[id] < billed { fail NeedsCredit.lower_expense(id, whole[id], billed) }
-    if whole[id] > billed { rows.push(Expense { ..expense, amount: whole[id] - billed }) }
-  }
-
-  rows
-}
-
-fn totals_by_id(spent: [Expense]) -> Map<ExpenseId, Amount> fails TooLarge {
-  claim if succeeds {
-    every id: ExpenseId {
-      result.has(id) == expenses.has_any(spent, id)
-        and (result.get(id) else 0).units == cents_on(spent, id)
-    }
-  }
-
-  var totals = Map<ExpenseId, Amount>()
-  for expense in spent {
-    id = expense.id()
-    totals[id] = money.add(totals.get(id) else 0, expense.amount)
-  }
-
-  totals
 }
 
 // How far the entries take a daily task beyond what was issued. One that they leave out is as it
@@ -258,10 +146,6 @@ pub spec fn added_minutes(issued: [IssuedLine], entries: [Entry], work: DailyTas
   } else {
     0
   }
-}
-
-pub spec fn added_cents(issued: [Expense], given: [Expense], id: ExpenseId) -> Int {
-  if expenses.has_any(given, id) { cents_on(given, id) - cents_on(issued, id) } else { 0 }
 }
 
 // The line is for a daily task that the entries name, and is the one that's due for it.
@@ -317,13 +201,5 @@ spec fn is_late_line(
     and line.recorded_minutes == minutes - before
     and line.adds_to(before)
     and line.fees.reduction(:write_downs)
-      == increase(issued.flat_map(earlier => earlier.write_downs), write_downs)
-}
-
-spec fn increase(issued: [WriteDown], given: [WriteDown]) -> Money {
-  if given.is_empty() { 0 } else { written_down(given) - written_down(issued) }
-}
-
-spec fn written_down(write_downs: [WriteDown]) -> Money {
-  write_downs.sum(write_down => write_down.amount)
+      == added_write_downs.increase(issued.flat_map(earlier => earlier.write_downs), write_downs)
 }
