@@ -81,6 +81,8 @@ test "an added write-down keeps its own reason, wherever it is in the file" {
   expect added_by([waived(3, "rain"), waived(5, "slow"), waived(10, "lost")]) == [waived(3, "rain")]
   expect added_by([waived(12, "lost"), waived(5, "slow")]) == [waived(2, "lost")]
   expect added_by([waived(12, "one"), waived(5, "two")]) == [waived(2, "one")]
+  expect added_by([waived(11, "lost"), waived(1, "one"), waived(4, "two"), waived(2, "lost")])
+    == [waived(1, "lost"), waived(1, "one"), waived(1, "two")]
 }
 
 test "a write-down for a task that has never had any time is refused" {

@@ -6,36 +6,73 @@ import ./lines { WriteDown }
 import ./money { Amount, Money, TooLarge }
 import ./timesheet { DailyTask }
 
-// Only the totals decide how much is added. The reasons decide which rows the report puts it on.
+// Returns the write-downs that are added, each cut down to the part of it that's new. Only the
+// totals decide how much that is. The reasons decide which rows the report puts it on.
 pub fn new_rows(work: DailyTask, issued: [WriteDown], given: [WriteDown]) -> List<WriteDown> {
   claim if succeeds { written_down(result) == increase(issued, given) }
   claim if succeeds { result.is_empty() or written_down(result) > 0 }
 
-  if given.is_empty() { return [] }
+  amount = added_amount(work, issued, given)
+  if amount == 0 { [] } else { earliest(unmatched(issued, given), amount) }
+}
+
+pub fn added_amount(work: DailyTask, issued: [WriteDown], given: [WriteDown]) -> Amount {
+  claim if succeeds { result == increase(issued, given) }
+
+  if given.is_empty() { return 0 }
 
   (before, whole) = (total(issued), total(given))
   if whole < before { fail NeedsCredit.lower_write_downs(work, whole, before) }
+  whole - before
+}
 
-  var unmatched = Map<Text, Amount>()
-  for write_down in issued {
-    so_far = unmatched.get(write_down.reason) else 0
-    unmatched[write_down.reason] = money.add(so_far, write_down.amount)
+// Takes what was issued for each reason off the first given rows with that reason, and returns what
+// is left of them. A reworded reason matches nothing, so this may be more than was really added.
+fn unmatched(issued: [WriteDown], given: [WriteDown]) -> List<WriteDown> fails TooLarge {
+  claim if succeeds {
+    written_down(result) >= written_down(given) - written_down(issued)
   }
 
-  var added = List<WriteDown>(), left: Amount = whole - before
-  for at, write_down in given {
-    invariant written_down(added) + left == whole - before
-    invariant left == 0 or left <= written_down(given[at..]) - unmatched.values().sum()
+  var to_match = totals_by_reason(issued), rows = List<WriteDown>()
+  for at, row in given {
+    invariant written_down(rows)
+      == written_down(given[..at]) - written_down(issued) + to_match.values().sum()
 
-    same_reason = unmatched.get(write_down.reason) else 0
-    matched = min(same_reason, write_down.amount)
-    unmatched[write_down.reason] = same_reason - matched
-    amount = min(write_down.amount - matched, left)
-    left -= amount
-    if amount > 0 { added.push(WriteDown { ..write_down, amount }) }
+    same_reason = to_match.get(row.reason) else 0
+    matched = min(same_reason, row.amount)
+    to_match[row.reason] = same_reason - matched
+    if matched < row.amount { rows.push(WriteDown { ..row, amount: row.amount - matched }) }
   }
 
-  added
+  rows
+}
+
+fn totals_by_reason(write_downs: [WriteDown]) -> Map<Text, Amount> fails TooLarge {
+  claim if succeeds { result.values().sum() == written_down(write_downs) }
+
+  var totals = Map<Text, Amount>()
+  for write_down in write_downs {
+    totals[write_down.reason] = money.add(totals.get(write_down.reason) else 0, write_down.amount)
+  }
+
+  totals
+}
+
+// Returns the first rows that make up `amount`, with the last of them cut to fit.
+fn earliest(rows: [WriteDown], amount: Amount) -> List<WriteDown> {
+  claim written_down(result) == min(amount, written_down(rows))
+
+  var kept = List<WriteDown>(), left = amount
+  for at, row in rows {
+    invariant written_down(kept) == min(amount, written_down(rows[..at]))
+    invariant left == amount - written_down(kept)
+
+    share = min(row.amount, left)
+    left -= share
+    if share > 0 { kept.push(WriteDown { ..row, amount: share }) }
+  }
+
+  kept
 }
 
 pub fn total(write_downs: [WriteDown]) -> Amount fails TooLarge {
