@@ -46,12 +46,9 @@ pub fn new_lines(
     (by_work.get(work) else []) == write_downs.filter(write_down => write_down.work == work)
   }
 
-  // Write-downs that come without their time can't make a line, but they can be refused.
   worked = Set.of(days.map(day => day.work))
   for work, given in by_work {
-    if worked.has(work) { continue }
-    own = history.get(work) else fail Unpriced { work, reason: :written_down_without_time }
-    _ = late_line(own, none, given)
+    if not worked.has(work) { check_without_time(work, history.get(work) else [], given) }
   }
 
   card = RateCard(terms.rates)
@@ -85,6 +82,15 @@ pub fn new_lines(
   priced
 }
 
+// Write-downs that come without their time have no new fee to come off, so all that they can do is
+// repeat what was `issued` for their daily task.
+fn check_without_time(work: DailyTask, issued: [IssuedLine], given: [WriteDown]) {
+  if issued.is_empty() { fail Unpriced { work, reason: :written_down_without_time } }
+
+  added = added_write_downs.added_amount(work, issued.flat_map(line => line.write_downs), given)
+  if added > 0 { fail NeedsCredit.written_down_beyond(work, added, 0) }
+}
+
 fn next_line(
   terms: Agreement,
   card: RateCard,
@@ -97,7 +103,7 @@ fn next_line(
     match result {
       none => not issued.is_empty() and issued.sum(line => line.minutes) == day.minutes
       some(line) =>
-        line.work == day.work and follows_on(line, issued, terms, day.minutes, write_downs)
+        line.work == day.work and is_tasks_next_line(line, issued, terms, day.minutes, write_downs)
     }
   }
 
@@ -110,27 +116,24 @@ fn next_line(
 
 // `issued` are the lines that one daily task has had, and the rest is what's given for it now.
 // Today's agreement has no say, so it doesn't matter if the rates or the staff have changed.
-fn late_line(issued: [IssuedLine], minutes: Minutes?, write_downs: [WriteDown]) -> Line? {
+fn late_line(issued: [IssuedLine], minutes: Minutes, write_downs: [WriteDown]) -> Line? {
   proved require not issued.is_empty()
   claim if succeeds {
     match result {
-      none => minutes is none or minutes == issued.sum(line => line.minutes)
-      some(line) => minutes is some(whole)
-        and line.work == issued[0].work
-        and is_late_line(line, issued, whole, write_downs)
+      none => minutes == issued.sum(line => line.minutes)
+      some(line) => line.work == issued[0].work and is_late_line(line, issued, minutes, write_downs)
     }
   }
 
   first = issued[0]
   before = money.total_minutes(issued.map(line => line.minutes))
-  whole = minutes else before
-  if whole < before { fail NeedsCredit.fewer_minutes(first.work, whole, before) }
+  if minutes < before { fail NeedsCredit.fewer_minutes(first.work, minutes, before) }
 
   added =
     added_write_downs.new_rows(first.work, issued.flat_map(line => line.write_downs), write_downs)
-  if whole == before and added.is_empty() { return none }
+  if minutes == before and added.is_empty() { return none }
 
-  first.terms.price(Entry { work: first.work, minutes: whole }, added, before) catch Unpriced {
+  first.terms.price(Entry { work: first.work, minutes }, added, before) catch Unpriced {
     reason: :written_down_beyond(fee),
     ..,
   } {
@@ -148,7 +151,7 @@ pub spec fn added_minutes(issued: [IssuedLine], entries: [Entry], work: DailyTas
   }
 }
 
-// The line is for a daily task that the entries name, and is the one that's due for it.
+// The line is for a daily task that the entries name, and is the one that it should get next.
 pub spec fn is_next_line(
   line: Line,
   issued: [IssuedLine],
@@ -159,7 +162,7 @@ pub spec fn is_next_line(
   opaque
 
   timesheet.has_work(entries, line.work)
-    and follows_on(
+    and is_tasks_next_line(
       line,
       issued.filter(earlier => earlier.work == line.work),
       terms,
@@ -169,7 +172,7 @@ pub spec fn is_next_line(
 }
 
 // The same, given just that task's lines and write-downs.
-spec fn follows_on(
+spec fn is_tasks_next_line(
   line: Line,
   issued: [IssuedLine],
   terms: Agreement,
