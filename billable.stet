@@ -6,6 +6,7 @@ import time
 import ./src/agreement
 import ./src/billing
 import ./src/credits
+import ./src/cutoff
 import ./src/expenses
 import ./src/fees
 import ./src/inputs
@@ -148,9 +149,9 @@ pub fn issue(
       result.bill,
       old book,
       terms,
-      entries.filter(entry => entry.work.date <= through),
-      write_downs.filter(write_down => write_down.work.date <= through),
-      spent.filter(expense => expense.date <= through),
+      cutoff.due_entries(through, entries),
+      cutoff.due_write_downs(through, write_downs),
+      cutoff.due_expenses(through, spent),
     )
   }
 

@@ -7,6 +7,7 @@ import ./added_expenses
 import ./added_time
 import ./agreement { Agreement }
 import ./billing { Bill, Period }
+import ./cutoff { Records }
 import ./expenses { Expense, ExpenseId }
 import ./fees { Step }
 import ./ledger { IssuedLine, Ledger }
@@ -53,9 +54,9 @@ pub fn issue(
       result.bill,
       old book,
       terms,
-      entries.filter(entry => entry.work.date <= through),
-      write_downs.filter(write_down => write_down.work.date <= through),
-      spent.filter(expense => expense.date <= through),
+      cutoff.due_entries(through, entries),
+      cutoff.due_write_downs(through, write_downs),
+      cutoff.due_expenses(through, spent),
     )
   }
 
@@ -69,14 +70,7 @@ pub fn issue(
 
   terms.check()
   check_follows_on(book, through, terms)
-  var bill = bill_increases(
-    book,
-    terms,
-    entries.filter(entry => entry.work.date <= through),
-    write_downs.filter(write_down => write_down.work.date <= through),
-    spent.filter(expense => expense.date <= through),
-  )
-
+  var bill = bill_increases(book, terms, cutoff.due(through, entries, write_downs, spent))
   if bill.phases.is_empty() and bill.expenses.is_empty() { fail Unissued.nothing_new(through) }
 
   previous = book.invoices.last()?.through
@@ -84,18 +78,14 @@ pub fn issue(
   book.record(bill, through)
   proof each_is_held_once(book, before, bill, through, entries, spent)
 
-  waiting = entries.filter(entry => entry.work.date > through)
+  waiting = cutoff.waiting(through, entries, write_downs, spent)
   bill.period = Period {
     number: book.invoices.size,
     through,
     previous,
-    waiting_minutes: money.total_minutes(waiting.map(entry => entry.minutes)),
-    waiting_write_downs: write_downs
-      .filter(write_down => write_down.work.date > through)
-      .sorted_by(write_down => write_down.work.date),
-    waiting_expenses: spent
-      .filter(expense => expense.date > through)
-      .sorted_by(expense => expense.date),
+    waiting_minutes: money.total_minutes(waiting.entries.map(entry => entry.minutes)),
+    waiting_write_downs: waiting.write_downs.sorted_by(write_down => write_down.work.date),
+    waiting_expenses: waiting.spent.sorted_by(expense => expense.date),
     fees_to_date: fees.total(book.invoices.map(invoice => invoice.fees)),
   }
 
@@ -121,26 +111,22 @@ fn check_follows_on(book: Ledger, through: time.Date, terms: Agreement) fails Un
   }
 }
 
-// None of these records has to wait.
-fn bill_increases(
-  book: Ledger,
-  terms: Agreement,
-  entries: [Entry],
-  write_downs: [WriteDown],
-  spent: [Expense],
-) -> Bill {
+fn bill_increases(book: Ledger, terms: Agreement, due: Records) -> Bill {
   proved require terms.has_each_tasks_phase(), has_each_phase(terms, book.all_lines())
   claim if succeeds {
-    bills_increases(result, book, terms, entries, write_downs, spent)
+    bills_increases(result, book, terms, due.entries, due.write_downs, due.spent)
   }
 
   earlier = book.phases()
-  by_phase =
-    phases.gather(terms, added_time.new_lines(book.lines(), terms, entries, write_downs), earlier)
+  by_phase = phases.gather(
+    terms,
+    added_time.new_lines(book.lines(), terms, due.entries, due.write_downs),
+    earlier,
+  )
   billing.total_up(
     terms,
     by_phase,
-    added_expenses.new_rows(book.expenses(), spent),
+    added_expenses.new_rows(book.expenses(), due.spent),
     earlier,
     book.fees_charged_at(terms.office_charge_percent),
   )
@@ -164,7 +150,7 @@ pub spec fn holds_each_once(
 ) -> Bool {
   (every work: DailyTask {
     ledger.minutes_on(now.all_lines(), work)
-      == if work.date <= through and timesheet.has_work(entries, work) {
+      == if cutoff.is_due(through, work.date) and timesheet.has_work(entries, work) {
         timesheet.minutes_on(entries, work)
       } else {
         ledger.minutes_on(before.all_lines(), work)
@@ -172,7 +158,7 @@ pub spec fn holds_each_once(
   })
     and every id: ExpenseId {
       expenses.cents_on(now.all_expenses(), id)
-        == if id.date <= through and expenses.has_any(spent, id) {
+        == if cutoff.is_due(through, id.date) and expenses.has_any(spent, id) {
           expenses.cents_on(spent, id)
         } else {
           expenses.cents_on(before.all_expenses(), id)
@@ -196,7 +182,7 @@ pub spec fn Issued.stands_after(
     and period.through == through
     and period.previous == before.invoices.last()?.through
     and period.waiting_minutes
-      == entries.filter(entry => entry.work.date > through).sum(entry => entry.minutes)
+      == cutoff.waiting_entries(through, entries).sum(entry => entry.minutes)
     and period.fees_to_date.original == all.sum(invoice => invoice.fees.original)
     and period.fees_to_date.billed == all.sum(invoice => invoice.fees.billed)
     and every step: Step {
@@ -214,9 +200,9 @@ pub spec fn lists_waiting(
   period = bill.period else return false
   (waived, owed) = (period.waiting_write_downs, period.waiting_expenses)
 
-  is_permutation(waived, write_downs.filter(write_down => write_down.work.date > through))
+  is_permutation(waived, cutoff.waiting_write_downs(through, write_downs))
     and (every at in 1..waived.size { waived[at - 1].work.date <= waived[at].work.date })
-    and is_permutation(owed, spent.filter(expense => expense.date > through))
+    and is_permutation(owed, cutoff.waiting_expenses(through, spent))
     and every at in 1..owed.size { owed[at - 1].date <= owed[at].date }
 }
 
