@@ -138,14 +138,14 @@ pub fn issue(
   }
 
   claim if succeeds {
-    issuing.follows_on(old book, through, terms)
+    issuing.can_issue(old book, through, terms)
       and result.ledger.extends(old book, result.bill, through)
       and result.stands_after(old book, through, entries)
       and issuing.lists_waiting(result.bill, through, write_downs, spent)
   }
 
   claim if succeeds {
-    issuing.bills_increases(
+    issuing.charges_what_is_new(
       result.bill,
       old book,
       terms,

@@ -9,7 +9,7 @@ import ./agreement { Agreement }
 import ./billing { Bill, Period }
 import ./cutoff { Records }
 import ./expenses { Expense, ExpenseId }
-import ./fees { Step }
+import ./fees { Fees, Step }
 import ./ledger { IssuedLine, Ledger }
 import ./lines { WriteDown }
 import ./money
@@ -47,10 +47,10 @@ pub fn issue(
   write_downs: [WriteDown] = [],
   spent: [Expense] = [],
 ) -> Issued {
-  claim if succeeds { follows_on(old book, through, terms) }
+  claim if succeeds { can_issue(old book, through, terms) }
   claim if succeeds { result.ledger.extends(old book, result.bill, through) }
   claim if succeeds {
-    bills_increases(
+    charges_what_is_new(
       result.bill,
       old book,
       terms,
@@ -69,31 +69,24 @@ pub fn issue(
   claim never panics
 
   terms.check()
-  check_follows_on(book, through, terms)
-  var bill = bill_increases(book, terms, cutoff.due(through, entries, write_downs, spent))
-  if bill.phases.is_empty() and bill.expenses.is_empty() { fail Unissued.nothing_new(through) }
+  check_can_issue(book, through, terms)
+  charges = price_due(book, terms, cutoff.due(through, entries, write_downs, spent))
+  if charges.phases.is_empty() and charges.expenses.is_empty() {
+    fail Unissued.nothing_new(through)
+  }
 
-  previous = book.invoices.last()?.through
+  period =
+    next_period(book, through, charges.fees, cutoff.waiting(through, entries, write_downs, spent))
+  bill = Bill { ..charges, period }
+
   spec before = book
   book.record(bill, through)
   proof each_is_held_once(book, before, bill, through, entries, spent)
-
-  waiting = cutoff.waiting(through, entries, write_downs, spent)
-  bill.period = Period {
-    number: book.invoices.size,
-    through,
-    previous,
-    waiting_minutes: money.total_minutes(waiting.entries.map(entry => entry.minutes)),
-    waiting_write_downs: waiting.write_downs.sorted_by(write_down => write_down.work.date),
-    waiting_expenses: waiting.spent.sorted_by(expense => expense.date),
-    fees_to_date: fees.total(book.invoices.map(invoice => invoice.fees)),
-  }
-
   Issued { bill, ledger: book }
 }
 
-fn check_follows_on(book: Ledger, through: time.Date, terms: Agreement) fails Unissued {
-  claim succeeds == follows_on(book, through, terms)
+fn check_can_issue(book: Ledger, through: time.Date, terms: Agreement) fails Unissued {
+  claim succeeds == can_issue(book, through, terms)
 
   if book.client != terms.client { fail :other_client(book.client, terms.client) }
   if book.currency != terms.currency { fail :other_currency(book.currency, terms.currency) }
@@ -111,10 +104,11 @@ fn check_follows_on(book: Ledger, through: time.Date, terms: Agreement) fails Un
   }
 }
 
-fn bill_increases(book: Ledger, terms: Agreement, due: Records) -> Bill {
+// Prices what the records add to the ledger. The bill has no period, since that needs its fees.
+fn price_due(book: Ledger, terms: Agreement, due: Records) -> Bill {
   proved require terms.has_each_tasks_phase(), has_each_phase(terms, book.all_lines())
   claim if succeeds {
-    bills_increases(result, book, terms, due.entries, due.write_downs, due.spent)
+    charges_what_is_new(result, book, terms, due.entries, due.write_downs, due.spent)
   }
 
   earlier = book.phases()
@@ -132,11 +126,29 @@ fn bill_increases(book: Ledger, terms: Agreement, due: Records) -> Bill {
   )
 }
 
-pub spec fn follows_on(book: Ledger, through: time.Date, terms: Agreement) -> Bool {
+// Says where the ledger's next invoice stands, if it bills `charged`.
+fn next_period(book: Ledger, through: time.Date, charged: Fees, waiting: Records) -> Period {
+  Period {
+    number: book.invoices.size + 1,
+    through,
+    previous: book.invoices.last()?.through,
+    waiting_minutes: money.total_minutes(waiting.entries.map(entry => entry.minutes)),
+    waiting_write_downs: waiting.write_downs.sorted_by(write_down => write_down.work.date),
+    waiting_expenses: waiting.spent.sorted_by(expense => expense.date),
+    fees_to_date: fees.total(book.invoices.map(invoice => invoice.fees) + [charged]),
+  }
+}
+
+// The ledger can take an invoice with this date, under this agreement.
+pub spec fn can_issue(book: Ledger, through: time.Date, terms: Agreement) -> Bool {
   book.client == terms.client
     and book.currency == terms.currency
     and (if book.invoices.last() is some(previous) { previous.through <= through })
     and has_each_phase(terms, book.all_lines())
+}
+
+spec fn has_each_phase(terms: Agreement, issued: [IssuedLine]) -> Bool {
+  every line in issued { terms.phase(line.work.project, line.terms.phase) is not none }
 }
 
 // Nothing is billed twice or missed: the ledger now has the total that's given for each daily task
@@ -206,13 +218,9 @@ pub spec fn lists_waiting(
     and every at in 1..owed.size { owed[at - 1].date <= owed[at].date }
 }
 
-spec fn has_each_phase(terms: Agreement, issued: [IssuedLine]) -> Bool {
-  every line in issued { terms.phase(line.work.project, line.terms.phase) is not none }
-}
-
 // The bill is for just what these records add to the ledger, with its caps, its volume discount and
 // the rounding of its office charge running on from the ledger's.
-pub spec fn bills_increases(
+pub spec fn charges_what_is_new(
   bill: Bill,
   book: Ledger,
   terms: Agreement,
@@ -222,7 +230,7 @@ pub spec fn bills_increases(
 ) -> Bool {
   bill.is_for(terms)
     and has_next_lines(bill.phases, book.all_lines(), terms, entries, write_downs)
-    and run_on_from(bill.phases, book.all_phases(), terms)
+    and are_capped_after(bill.phases, book.all_phases(), terms)
     and bill.adds_up(terms, bill.expenses, book.all_phases())
     and bill.has_office_charge(
       terms,
@@ -256,7 +264,8 @@ spec fn has_next_lines(
     }
 }
 
-spec fn run_on_from(bills: [PhaseBill], earlier: [PhaseTotal], terms: Agreement) -> Bool {
+// Each phase appears once, and its cap counts the `earlier` totals.
+spec fn are_capped_after(bills: [PhaseBill], earlier: [PhaseTotal], terms: Agreement) -> Bool {
   phases.has_each_phase_once(bills)
     and (every phase in bills { phase.follows(terms, phases.billed_on(earlier, phase.id)) })
     and billing.keep_to_caps(bills, terms, earlier)
