@@ -1,4 +1,4 @@
-// The command that drives the library. This is the only module that reads or prints.
+// The command that drives the library. Only this module and those in src/command/ read or print.
 
 import cli
 import file_changes { Snapshot }
@@ -6,6 +6,8 @@ import io
 import system
 import time
 import /billable { Agreement, Bill, Entry, Expense, Issued, Ledger, WriteDown }
+import ./command/failures { Failure, describe, refused, unreadable, unwritten }
+import ./command/storage { lock_latest, read_saved, record, rehearse_save, wait_for_turn }
 
 type Document = invoice | report | issue
 
@@ -39,19 +41,9 @@ claim before Snapshot.replace_if_unchanged(expected, _, _, _) {
   any io.read(_, _) returned contents { expected.bytes == contents }
 }
 
-data Failure { exit_code: u8, message: Text }
-
-const refused = 1
-const unreadable = 2
-const unwritten = 3
-
-fn file_failure(exit_code: u8, file: cli.File, e: io.Error) -> Failure {
-  Failure { exit_code, message: "{file}: {e.reason}" }
-}
-
 fn load<T: Owned>(file: cli.File, parse: fn(Str) -> T fails billable.Malformed) -> T fails Failure {
-  text = io.read_text(file.path()) catch e { fail file_failure(unreadable, file, e) }
-  parse(text) catch e { fail Failure { exit_code: refused, message: "{file}: {e}" } }
+  text = io.read_text(file.path()) catch e { fail unreadable(describe(file, e)) }
+  parse(text) catch e { fail refused("{file}: {e}") }
 }
 
 data Inputs {
@@ -72,34 +64,18 @@ fn load_inputs(options: Options) -> Inputs fails Failure {
 
 fn price(options: Options) -> Bill fails Failure {
   Inputs { terms, entries, write_downs, spent } = load_inputs(options)
-  billable.price(terms, entries, write_downs, spent) catch e {
-    fail Failure { exit_code: refused, message: "{e}" }
-  }
-}
-
-// Returns the ledger's contents, or none if --first starts it.
-fn read_saved(file: cli.File, is_first: Bool) -> List<u8>? fails Failure {
-  if is_first {
-    is_taken = io.exists(file.path()) catch e { fail file_failure(unreadable, file, e) }
-    if not is_taken { return none }
-    fail Failure {
-      exit_code: unreadable,
-      message: "{file}: already exists, so --first can't start it",
-    }
-  }
-
-  io.read(file.path()) catch e { fail file_failure(unreadable, file, e) }
+  billable.price(terms, entries, write_downs, spent) catch e { fail refused("{e}") }
 }
 
 fn next_invoice(options: Options, file: cli.File, saved: [u8]?, through: time.Date) -> Issued
     fails Failure {
   book = saved.map(contents => billable.read_ledger(contents)) catch e {
-    fail Failure { exit_code: refused, message: "{file}: {e}" }
+    fail refused("{file}: {e}")
   }
 
   Inputs { terms, entries, write_downs, spent } = load_inputs(options)
   billable.issue(book else Ledger(terms), through, terms, entries, write_downs, spent) catch e {
-    fail Failure { exit_code: refused, message: "{e}" }
+    fail refused("{e}")
   }
 }
 
@@ -108,9 +84,7 @@ fn preview(options: Options, file: cli.File, through: time.Date) -> Bill fails F
 }
 
 fn print(document: Str) fails Failure {
-  io.write_stdout(document) catch e {
-    fail Failure { exit_code: unwritten, message: "output was lost: {e}" }
-  }
+  io.write_stdout(document) catch e { fail unwritten("output was lost: {e}") }
 }
 
 // The invoice is recorded last, so that the ledger never has one that wasn't printed.
@@ -119,58 +93,9 @@ fn issue(options: Options, file: cli.File, through: time.Date) fails Failure {
   previous = read_saved(file, options.first)
   next = next_invoice(options, file, previous, through)
   saved = billable.write_ledger(next.ledger)
-  rehearse_save(file.path(), saved) catch e { fail file_failure(unwritten, file, e) }
+  rehearse_save(file, saved)
   print(billable.client_invoice(next.bill))
-  record(file.path(), saved, previous) catch e {
-    fail Failure {
-      exit_code: unwritten,
-      message: "{file}: {e.reason}. Don't send this invoice, as it may not have been recorded",
-    }
-  }
-}
-
-// Locks the ledger until the result is dropped, or two runs could bill the same records. A first
-// invoice has no file to lock.
-fn wait_for_turn(file: cli.File, is_first: Bool) -> io.File? fails Failure {
-  if is_first { return none }
-
-  lock_latest(file.path()) catch e {
-    is_absent = e.reason is :missing | :is_folder | :not_folder
-    fail file_failure(if is_absent { unreadable } else { unwritten }, file, e)
-  }
-}
-
-// A save puts a new file at the path, so the one that was waited for may no longer be the ledger.
-fn lock_latest(path: Path) -> io.File fails io.Error {
-  loop {
-    held = io.open_to_write(path, create: false)
-    held.lock()
-    if io.stat(path) is some(latest) and latest.is_same_file(held.stat()) { return held }
-  }
-}
-
-data Rehearsed {}
-
-// Writes the new ledger beside the old one and abandons it, so that a full disk or a wrong folder
-// is found before an invoice is printed.
-fn rehearse_save(path: Path, saved: Str) fails io.Error {
-  file_changes.save_by_writer(path, out => {
-    out.add(saved)
-    out.flush()
-    fail Rehearsed {}
-  }) catch Rehearsed {} {}
-}
-
-// The lock only holds off other runs of `issue`, and printing can take any time. So this fails
-// unless the path still leads to the `previous` contents, or for a first invoice, to nothing.
-fn record(path: Path, saved: Str, take previous: List<u8>?) fails io.Error {
-  claim never uses files except [io.save_new, Snapshot.replace_if_unchanged]
-
-  if previous is none {
-    io.save_new(path, saved)
-  } else {
-    Snapshot { bytes: previous }.replace_if_unchanged(path, saved)
-  }
+  record(file, saved, previous)
 }
 
 fn run(options: Options) fails Failure {
