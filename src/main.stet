@@ -5,8 +5,9 @@ import file_changes { Snapshot }
 import io
 import system
 import time
-import /billable { Agreement, Bill, Entry, Expense, Issued, Ledger, WriteDown }
-import ./command/failures { Failure, describe, refused, unreadable, unwritten }
+import /billable { Bill, Issued, Ledger }
+import ./command/failures { Failure, refused, unwritten }
+import ./command/loading { InputFiles, Inputs }
 import ./command/storage { lock_latest, read_saved, record, rehearse_save, wait_for_turn }
 
 type Document = invoice | report | issue
@@ -23,11 +24,20 @@ data Options {
   first: Bool,             // start the ledger
 }
   where (ledger is none) == (through is none), "--ledger and --through go together",
-    ledger is not none or not first, "--first needs --ledger",
-    ledger is not none or document is not :issue, "issue needs --ledger and --through"
+    ledger is not none or not first, "--first needs --ledger"
 
 Options is cli.Cli {
   document as "DOCUMENT", agreement as "AGREEMENT", time as "TIME"
+}
+
+data LedgerOptions { file: cli.File, through: time.Date, is_first: Bool }
+
+fn Options.ledger_options(self) -> LedgerOptions? {
+  LedgerOptions { file: try @ledger, through: try @through, is_first: @first }
+}
+
+fn Options.input_files(self) -> InputFiles {
+  InputFiles { agreement: @agreement, time: @time, write_downs: @write_downs, expenses: @expenses }
 }
 
 // An invoice is recorded only once it has been printed, and a preview changes nothing.
@@ -41,92 +51,74 @@ claim before Snapshot.replace_if_unchanged(expected, _, _, _) {
   any io.read(_, _) returned contents { expected.bytes == contents }
 }
 
-fn load<T: Owned>(file: cli.File, parse: fn(Str) -> T fails billable.Malformed) -> T fails Failure {
-  text = io.read_text(file.path()) catch e { fail unreadable(describe(file, e)) }
-  parse(text) catch e { fail refused("{file}: {e}") }
-}
-
-data Inputs {
-  terms: Agreement,
-  entries: List<Entry>,
-  write_downs: List<WriteDown>,
-  spent: List<Expense>,
-}
-
-fn load_inputs(options: Options) -> Inputs fails Failure {
-  Inputs {
-    terms: load(options.agreement, billable.read_agreement),
-    entries: load(options.time, billable.read_entries),
-    write_downs: options.write_downs.map(file => load(file, billable.read_write_downs)) else [],
-    spent: options.expenses.map(file => load(file, billable.read_expenses)) else [],
-  }
-}
-
-fn price(options: Options) -> Bill fails Failure {
-  Inputs { terms, entries, write_downs, spent } = load_inputs(options)
-  billable.price(terms, entries, write_downs, spent) catch e { fail refused("{e}") }
-}
-
-fn next_invoice(options: Options, file: cli.File, saved: [u8]?, through: time.Date) -> Issued
-    fails Failure {
-  book = saved.map(contents => billable.read_ledger(contents)) catch e {
-    fail refused("{file}: {e}")
+pub fn main() -> u8 {
+  // Otherwise a second --write-downs or --expenses would quietly replace the first.
+  options = cli.read<Options>("billable", reject_repeats: true) catch e { return cli.report(e) }
+  run(options) catch stop {
+    return match stop {
+      cli.Error(e) => cli.report(e)
+      Failure(e) => io.report(e.exit_code, "billable: {system.unquoted_line(e.message)}")
+    }
   }
 
-  Inputs { terms, entries, write_downs, spent } = load_inputs(options)
-  billable.issue(book else Ledger(terms), through, terms, entries, write_downs, spent) catch e {
-    fail refused("{e}")
-  }
+  0
 }
 
-fn preview(options: Options, file: cli.File, through: time.Date) -> Bill fails Failure {
-  next_invoice(options, file, read_saved(file, options.first), through).bill
-}
-
-fn print(document: Str) fails Failure {
-  io.write_stdout(document) catch e { fail unwritten("output was lost: {e}") }
-}
-
-// The invoice is recorded last, so that the ledger never has one that wasn't printed.
-fn issue(options: Options, file: cli.File, through: time.Date) fails Failure {
-  _turn = wait_for_turn(file, options.first)
-  previous = read_saved(file, options.first)
-  next = next_invoice(options, file, previous, through)
-  saved = billable.write_ledger(next.ledger)
-  rehearse_save(file, saved)
-  print(billable.client_invoice(next.bill))
-  record(file, saved, previous)
-}
-
-fn run(options: Options) fails Failure {
+fn run(options: Options) fails Failure | cli.Error {
   claim if options.document is not :issue {
     lock_latest never called and rehearse_save never called and record never called
   }
 
-  (some(file), some(through)) = (options.ledger, options.through) else {
-    bill = price(options)
-    return print(
-      if options.document is :report {
-        billable.internal_report(bill)
-      } else {
-        billable.client_invoice(bill)
-      }
-    )
-  }
-
-  match options.document {
-    :invoice => print(billable.draft_invoice(preview(options, file, through)))
-    :report => print(billable.internal_report(preview(options, file, through)))
-    :issue => issue(options, file, through)
+  inputs = options.input_files()
+  match (options.document, options.ledger_options()) {
+    (:invoice, none) => print(billable.client_invoice(price(inputs)))
+    (:invoice, some(ledger)) => print(billable.draft_invoice(preview(inputs, ledger)))
+    (:report, none) => print(billable.internal_report(price(inputs)))
+    (:report, some(ledger)) => print(billable.internal_report(preview(inputs, ledger)))
+    (:issue, none) => fail cli.invalid("billable", "issue needs --ledger and --through")
+    (:issue, some(ledger)) => issue(inputs, ledger)
   }
 }
 
-pub fn main() -> u8 {
-  // Otherwise a second --write-downs or --expenses would quietly replace the first.
-  options = cli.read<Options>("billable", reject_repeats: true) catch e { return cli.report(e) }
-  run(options) catch e {
-    return io.report(e.exit_code, "billable: {system.unquoted_line(e.message)}")
+fn price(inputs: InputFiles) -> Bill fails Failure {
+  Inputs { terms, entries, write_downs, spent } = inputs.load()
+  billable.price(terms, entries, write_downs, spent) catch e { fail refused("{e}") }
+}
+
+fn preview(inputs: InputFiles, ledger: LedgerOptions) -> Bill fails Failure {
+  next_invoice(inputs, ledger, read_saved(ledger.file, ledger.is_first)).bill
+}
+
+// The invoice is recorded last, so that the ledger never has one that wasn't printed.
+fn issue(inputs: InputFiles, ledger: LedgerOptions) fails Failure {
+  _turn = wait_for_turn(ledger.file, ledger.is_first)
+  previous = read_saved(ledger.file, ledger.is_first)
+  next = next_invoice(inputs, ledger, previous)
+  saved = billable.write_ledger(next.ledger)
+  rehearse_save(ledger.file, saved)
+  print(billable.client_invoice(next.bill))
+  record(ledger.file, saved, previous)
+}
+
+// `saved` is the ledger's contents, or none for a first invoice.
+fn next_invoice(inputs: InputFiles, ledger: LedgerOptions, saved: [u8]?) -> Issued fails Failure {
+  book = saved.map(contents => billable.read_ledger(contents)) catch e {
+    fail refused("{ledger.file}: {e}")
   }
 
-  0
+  Inputs { terms, entries, write_downs, spent } = inputs.load()
+  billable.issue(
+    book else Ledger(terms),
+    ledger.through,
+    terms,
+    entries,
+    write_downs,
+    spent,
+  ) catch e {
+    fail refused("{e}")
+  }
+}
+
+fn print(document: Str) fails Failure {
+  io.write_stdout(document) catch e { fail unwritten("output was lost: {e}") }
 }
