@@ -1,7 +1,7 @@
 import ./agreement { Phase }
 import ./money { Money, TooLarge }
 import ./rates { Rate }
-import ./samples { entry, march, plain_agreement, work, write_down }
+import ./samples { cent_a_minute, entry, plain_agreement, train, with_discovery, work, write_down }
 import ./timesheet { Increment }
 import ./volume { Tier }
 
@@ -62,8 +62,7 @@ test "a write-down with no time to apply to is refused" {
 }
 
 test "the volume discount is on all the phases together, after their caps" {
-  var terms = plain_agreement()
-  terms.projects["Atlas"].phases["Discovery"] = Phase { cap: 200 }
+  var terms = with_discovery(Phase { cap: 200 })
   terms.volume_discounts = [Tier { above: 300, percent: 10 }]
   bill = price(terms, [entry("Ann", "design", 60), entry("Ann", "build", 60)])
   expect (bill.fees.reduction(:caps), bill.fees.reduction(:volume), bill.fees.billed)
@@ -81,21 +80,14 @@ test "the longest day that fits is priced however it's split, and a longer one n
 }
 
 test "the largest amount due that fits is billed, and a cent more is refused" {
-  var terms = Agreement { ..plain_agreement(), rates: [Rate { hourly: 0.60 }] }  // A cent a minute.
-  for name in ["Ann", "Bo"] { terms.staff[name].standard_rate = 0.60 }
+  terms = cent_a_minute()
   quarter = Int.max_value() / 4
   entries = [
     entry("Ann", "design", quarter),
     entry("Bo", "travel", quarter),
     entry("Bo", "build", quarter),
   ]
-  rest = Expense {
-    date: march(2),
-    project: "Atlas",
-    description: "Ship",
-    amount: Money.units(Int.max_value() - 3 * quarter),
-  }
-
+  rest = train(Money.units(Int.max_value() - 3 * quarter))
   expect price(terms, entries, spent: [rest]).amount_due.units == Int.max_value()
   expect price(terms, entries + [entry("Bo", "build", 1)], spent: [rest]) fails TooLarge {}
 }
@@ -135,13 +127,7 @@ test "an office charge of half a cent goes up, and one of less is nothing" {
 }
 
 test "an office charge that takes the amount due past what fits is refused" {
-  var terms = Agreement {
-    ..plain_agreement(),
-    rates: [Rate { hourly: 0.60 }],  // A cent a minute.
-    office_charge_percent: 100,
-  }
-
-  terms.staff["Ann"].standard_rate = 0.60
+  terms = Agreement { ..cent_a_minute(), office_charge_percent: 100 }
   half = Int.max_value() / 2
   expect price(terms, [entry("Ann", "design", half)]).amount_due.units == 2 * half
   expect price(terms, [entry("Ann", "design", half + 1)]) fails TooLarge {}

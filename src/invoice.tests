@@ -3,7 +3,7 @@ import ./billing
 import ./deals { Cost, Deal, Time }
 import ./lines { WriteDown }
 import ./reading { cents_in, figure, hours, rows_of }
-import ./samples { entry, full_bill, plain_agreement, second_bill }
+import ./samples { entry, full_bill, plain_agreement, second_bill, with_discovery }
 
 test "an invoice shows how its total was reached" {
   expect render(full_bill()).lines() == [
@@ -44,8 +44,7 @@ test "the office charge is just above the amount due" {
 }
 
 test "a first invoice that goes over its cap says so" {
-  var terms = plain_agreement()
-  terms.projects["Atlas"].phases["Discovery"] = Phase { cap: 200 }
+  terms = with_discovery(Phase { cap: 200 })
   expect rows_of(render(billing.price(terms, [entry("Ann", "design", 60)])))[3..6] == [
     ["2026-03-02", "Ann (partner): design", "1:00", "300.00", "300.00"],
     ["Over the cap of 200.00", "-100.00"],

@@ -1,7 +1,7 @@
 import ./agreement { Phase, Task }
 import ./money { Amount, Percent, TooLarge }
 import ./rates { Rate }
-import ./samples { entry, march, plain_agreement, write_down }
+import ./samples { cent_a_minute, entry, march, plain_agreement, train, with_discovery, write_down }
 import ./spellings { Piece, Spelled, text_of }
 import ./timesheet { Increment }
 import ./volume { Tier }
@@ -9,10 +9,6 @@ import ./volume { Tier }
 // Ann's hour on the 2nd has been billed, at 300.
 fn first(terms: Agreement = plain_agreement()) -> Ledger {
   issue(Ledger(terms), march(10), terms, [entry("Ann", "design", 60)]).ledger
-}
-
-fn fare(day: Int, project: Str = "Atlas") -> Expense {
-  Expense { date: march(day), project, description: "Train", amount: 80 }
 }
 
 test "records after the date wait, even if they couldn't be priced" {
@@ -23,16 +19,16 @@ test "records after the date wait, even if they couldn't be priced" {
     terms,
     [entry("Bo", "build", 30, day: 1), entry("Cy", "golf", 45), entry("Bo", "build", 15)],
     [write_down("Ann", "design", 1000)],
-    [fare(2, "Cygnus"), fare(1)],
+    [train(project: "Cygnus"), train(day: 1)],
   ).bill
-  expect (bill.fees.billed, bill.expenses) == (60, [fare(1)])
+  expect (bill.fees.billed, bill.expenses) == (60, [train(day: 1)])
   expect bill.period == Period {
     number: 1,
     through: march(1),
     previous: none,
     waiting_minutes: 60,
     waiting_write_downs: [write_down("Ann", "design", 1000)],
-    waiting_expenses: [fare(2, "Cygnus")],
+    waiting_expenses: [train(project: "Cygnus")],
     fees_to_date: bill.fees,
   }
 }
@@ -95,28 +91,24 @@ test "the first invoice at a new percentage is rounded alone" {
 }
 
 test "new tiers discount only the new fees, and `billed_before` doesn't count toward them" {
-  var terms = Agreement {
-    ..plain_agreement(),
+  terms = Agreement {
+    ..with_discovery(Phase { billed_before: 9000 }),
     volume_discounts: [Tier { above: 0, percent: 10 }, Tier { above: 400, percent: 50 }],
   }
 
-  terms.projects["Atlas"].phases["Discovery"] = Phase { billed_before: 9000 }
   bill = issue(first(), march(20), terms, [entry("Bo", "design", 60)]).bill
   expect bill.fees.reduction(:volume) == 20  // A tenth of 100, and half of 20.
 }
 
 test "what a cap cut off isn't billed when the cap is raised" {
-  var terms = plain_agreement()
-  terms.projects["Atlas"].phases["Discovery"] = Phase { cap: 200 }
-  book = first(terms)
-  terms.projects["Atlas"].phases["Discovery"] = Phase { cap: 1000 }
+  book = first(with_discovery(Phase { cap: 200 }))
+  terms = with_discovery(Phase { cap: 1000 })
   expect issue(book, march(20), terms, [entry("Ann", "design", 60)]) fails Unissued.nothing_new(_)
   expect issue(book, march(20), terms, [entry("Ann", "design", 72)]).bill.amount_due == 60
 }
 
 test "late time counts against the cap of the phase that it was first billed in" {
-  var terms = plain_agreement()
-  terms.projects["Atlas"].phases["Discovery"] = Phase { cap: 350, billed_before: 10 }
+  var terms = with_discovery(Phase { cap: 350, billed_before: 10 })
   terms.projects["Atlas"].tasks["design"] = Task { phase: "Delivery" }
   bill = issue(first(), march(20), terms, [entry("Ann", "design", 120)]).bill
   expect bill.phases.map(phase => "{phase.id} {phase.fees.billed}") == ["Atlas / Discovery 40.00"]
@@ -125,7 +117,7 @@ test "late time counts against the cap of the phase that it was first billed in"
 test "a line or an expense for nothing is new, but only once" {
   terms = plain_agreement()
   (entries, spent): (List<Entry>, List<Expense>) =
-    each(([entry("Bo", "build", 0)], []), ([], [Expense { ..fare(2), amount: 0 }]))
+    each(([entry("Bo", "build", 0)], []), ([], [train(0)]))
   second = issue(first(), march(10), terms, entries, spent: spent)
   expect (second.bill.amount_due, second.ledger.invoices.size) == (0, 2)
   expect issue(second.ledger, march(10), terms, entries, spent: spent) fails Unissued.nothing_new(_)
@@ -151,17 +143,18 @@ test "an invoice has to follow on from its ledger" {
 
 test "a project can be dropped from the agreement only if none of its phases was billed" {
   var terms = plain_agreement()
-  book = issue(first(), march(10), terms, [], spent: [fare(2, "Borealis")]).ledger
+  book = issue(first(), march(10), terms, [], spent: [train(project: "Borealis")]).ledger
   _ = terms.projects.swap_remove("Borealis")
-  expect issue(book, march(10), terms, [], spent: [fare(2, "Borealis"), fare(3)]).bill.amount_due
-    == 80
+  expect issue(book, march(10), terms, [], spent: [
+    train(project: "Borealis"),
+    train(day: 3),
+  ]).bill.amount_due == 80
   _ = terms.projects.swap_remove("Atlas")
   expect issue(book, march(10), terms, []) fails Unissued.missing_phase(_)
 }
 
 test "totals to date that don't fit are refused" {
-  var terms = Agreement { ..plain_agreement(), rates: [Rate { hourly: 0.60 }] }  // A cent a minute.
-  terms.staff["Ann"].standard_rate = 0.60
+  terms = cent_a_minute()
   most = Int.max_value()
   book = first(terms)
   expect issue(book, march(10), terms, [
@@ -186,8 +179,8 @@ fn due_again(naming: Naming, before: Str, after: Str) -> Amount {
   for name in [before, after] { terms.projects[name] = terms.projects["Atlas"] }
   (issued, given) = match naming {
     :description =>
-      (Expense { ..fare(2), description: before }, Expense { ..fare(2), description: after })
-    :project => (fare(2, before), fare(2, after))
+      (Expense { ..train(), description: before }, Expense { ..train(), description: after })
+    :project => (train(project: before), train(project: after))
   }
 
   book = issue(Ledger(terms), march(10), terms, [], spent: [issued]).ledger

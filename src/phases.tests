@@ -1,13 +1,7 @@
 import ./billing
 import ./money { Amount }
-import ./samples { entry, plain_agreement, work, write_down }
+import ./samples { entry, with_discovery, work, write_down }
 import ./timesheet { Entry }
-
-fn with_discovery(phase: Phase) -> Agreement {
-  var terms = plain_agreement()
-  terms.projects["Atlas"].phases["Discovery"] = phase
-  terms
-}
 
 // The work comes to 420.
 fn billed_under(phase: Phase) -> Amount {

@@ -4,9 +4,10 @@ import ./deals { Cost, Deal, Time }
 import ./issuing
 import ./ledger { Ledger }
 import ./money { Money }
-import ./rates { Rate }
 import ./reading { figure, hours, rows_of }
-import ./samples { entry, full_bill, march, plain_agreement, second_bill }
+import ./samples {
+  cent_a_minute, entry, full_bill, march, plain_agreement, second_bill, with_discovery,
+}
 import ./timesheet { Increment }
 
 test "a report shows what each step gave away, and where" {
@@ -46,8 +47,7 @@ test "a report leaves out the sections that would be empty" {
 }
 
 test "a cap that isn't used up shows what's left, and one that's overspent shows nothing left" {
-  var terms = plain_agreement()
-  terms.projects["Atlas"].phases["Discovery"] = Phase { cap: 1000, billed_before: 250 }
+  var terms = with_discovery(Phase { cap: 1000, billed_before: 250 })
   terms.projects["Atlas"].phases["Delivery"] = Phase { cap: 100, billed_before: 150 }
   bill = billing.price(terms, [entry("Ann", "design", 60), entry("Bo", "build", 60)])
   expect rows_of(render(bill)).last_items(2) == [
@@ -58,8 +58,7 @@ test "a cap that isn't used up shows what's left, and one that's overspent shows
 
 test "the largest gain that fits is printed" {
   var terms = Agreement {
-    ..plain_agreement(),
-    rates: [Rate { hourly: 0.60 }],
+    ..cent_a_minute(),
     increment: Increment { minutes: 3_000_000_000_000_000_000, rounding: :down },
     travel_percent_billed: 0,
   }

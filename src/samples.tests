@@ -26,6 +26,10 @@ pub fn write_down(person: Str, task: Str, amount: Amount) -> WriteDown {
   WriteDown { work: work(person, task), amount, reason: "learning curve" }
 }
 
+pub fn train(amount: Amount = 80, day: Int = 2, project: Str = "Atlas") -> Expense {
+  Expense { date: march(day), project, description: "Train", amount }
+}
+
 // Ann bills 300 an hour and Bo 120, by the minute, with nothing else taken off.
 pub fn plain_agreement() -> Agreement {
   atlas = Project {
@@ -54,22 +58,35 @@ pub fn plain_agreement() -> Agreement {
   }
 }
 
+// The plain agreement, with `phase` as Atlas's Discovery.
+pub fn with_discovery(phase: Phase) -> Agreement {
+  var terms = plain_agreement()
+  terms.projects["Atlas"].phases["Discovery"] = phase
+  terms
+}
+
+// Every rate is a cent a minute, so that minutes can be counted as cents.
+pub fn cent_a_minute() -> Agreement {
+  var terms = Agreement { ..plain_agreement(), rates: [Rate { hourly: 0.60 }] }
+  for name in ["Ann", "Bo"] { terms.staff[name].standard_rate = 0.60 }
+  terms
+}
+
 // Each step of pricing changes this bill.
 pub fn full_bill(standard_rate: Amount = 360, reason: Str = "learning curve") -> Bill {
   var terms = Agreement {
-    ..plain_agreement(),
+    ..with_discovery(Phase { cap: 2000, billed_before: 1500 }),
     increment: Increment { minutes: 15 },
     travel_percent_billed: 50,
     volume_discounts: [Tier { above: 1000, percent: 10 }],
   }
 
   terms.staff["Ann"].standard_rate = standard_rate
-  terms.projects["Atlas"].phases["Discovery"] = Phase { cap: 2000, billed_before: 1500 }
   billing.price(
     terms,
     [entry("Ann", "design", 110), entry("Bo", "travel", 90), entry("Bo", "build", 480, day: 3)],
     [WriteDown { ..write_down("Ann", "design", 40), reason }],
-    [Expense { date: march(2), project: "Atlas", description: "Train", amount: 80.25 }],
+    [train(80.25)],
   )
 }
 
@@ -81,19 +98,17 @@ pub fn second_bill(
   waiting: Minutes = 75,
 ) -> Bill {
   var terms = Agreement {
-    ..plain_agreement(),
+    ..with_discovery(Phase { cap: 1000, billed_before: 500 }),
     volume_discounts: [Tier { above: 400, percent: 10 }],
   }
 
   terms.staff["Ann"].standard_rate = standard_rate
-  terms.projects["Atlas"].phases["Discovery"] = Phase { cap: 1000, billed_before: 500 }
-  train = Expense { date: march(3), project: "Atlas", description: "Train", amount: 80 }
   first = issuing.issue(
     Ledger(terms),
     march(3),
     terms,
     [entry("Ann", "design", 60, day: 3)],
-    spent: [train],
+    spent: [train(day: 3)],
   )
   issuing.issue(
     first.ledger,
@@ -105,6 +120,6 @@ pub fn second_bill(
       entry("Bo", "build", waiting, day: 5),
     ],
     [WriteDown { work: work("Ann", "design", day: 3), amount: 40, reason }],
-    [Expense { ..train, date: march(4) }, Expense { ..train, amount: 85.50 }],
+    [train(day: 4), train(85.50, day: 3)],
   ).bill
 }
