@@ -3,30 +3,15 @@
 # ledger is as large as it can be, and each month's export has the whole year.
 set -eu
 
-awk 'BEGIN {
-  printf "{\"client\": \"Acme\", \"currency\": \"USD\", \"increment\": {\"minutes\": 15}, \"staff\": {"
-  for (n = 0; n < 1000; n++)
-    printf "%s\"person %d\": {\"role\": \"analyst\", \"standard_rate\": 180}", (n ? "," : ""), n
-  printf "}, \"projects\": {"
-  for (n = 0; n < 100; n++)
-    printf "%s\"project %d\": {\"phases\": {\"all\": {\"cap\": %d}}, \"tasks\": {\"work\": {\"phase\": \"all\"}}}",
-      (n ? "," : ""), n, (n ? 999999 : 103200)
-  print "}, \"rates\": [{\"hourly\": 120}], \"volume_discounts\": [{\"above\": 10000000, \"percent\": 5}]}"
-}' > agreement.json
+. "$(dirname "$0")/large_firm.inc"
 
-year() {
-  awk -v minutes="$1" 'BEGIN {
-    print "date,person,project,task,minutes"
-    for (day = 0; day < 336; day++)
-      for (n = 0; n < 1000; n++)
-        printf "2026-%02d-%02d,person %d,project %d,work,%d\n", day / 28 + 1, day % 28 + 1, n, n % 100, minutes
-  }'
-}
+fields='"increment": {"minutes": 15}, "volume_discounts": [{"above": 10000000, "percent": 5}],'
+echo '{"hourly": 120}' | agreement 1000 103200 "$fields" > agreement.json
 
 # This limits each run's seconds on the processor, so a busy machine doesn't matter.
 ulimit -t 20
 
-year 50 > time.csv
+year 1000 50 > time.csv
 first=--first
 for month in 01 02 03 04 05 06 07 08 09 10 11 12; do
   "$PROGRAM" issue agreement.json time.csv --ledger ledger --through "2026-$month-28" $first > invoice
@@ -39,7 +24,7 @@ done
 [ "$(tr -d ,. < due | awk '{ cents += $3 } END { printf "%.0f", cents }')" = 3851900000 ]
 
 # An invoice that couldn't be written isn't recorded.
-year 65 > time.csv
+year 1000 65 > time.csv
 if [ -c /dev/full ]; then
   before=$(cksum < ledger)
   code=0

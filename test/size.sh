@@ -3,27 +3,16 @@
 # entries that merge into 168,000 daily tasks.
 set -eu
 
-awk 'BEGIN {
-  printf "{\"client\": \"Acme\", \"currency\": \"USD\", \"increment\": {\"minutes\": 15}, \"staff\": {"
-  for (n = 0; n < 500; n++)
-    printf "%s\"person %d\": {\"role\": \"analyst\", \"standard_rate\": 180}", (n ? "," : ""), n
-  printf "}, \"projects\": {"
-  for (n = 0; n < 100; n++)
-    printf "%s\"project %d\": {\"phases\": {\"all\": {\"cap\": %d}}, \"tasks\": {\"work\": {\"phase\": \"all\"}}}",
-      (n ? "," : ""), n, (n ? 999999 : 1600)
-  printf "}, \"rates\": [{\"hourly\": 1}"
-  for (n = 0; n < 100; n++) printf ", {\"hourly\": 2, \"project\": \"project %d\"}", n
-  for (n = 0; n < 500; n++) printf ", {\"hourly\": 120, \"person\": \"person %d\"}", n
-  print "]}"
-}' > agreement.json
+. "$(dirname "$0")/large_firm.inc"
 
 awk 'BEGIN {
-  print "date,person,project,task,minutes"
-  for (half = 0; half < 2; half++)
-    for (day = 0; day < 336; day++)
-      for (n = 0; n < 500; n++)
-        printf "2026-%02d-%02d,person %d,project %d,work,25\n", day / 28 + 1, day % 28 + 1, n, n % 100
-}' > time.csv
+  print "{\"hourly\": 1}"
+  for (n = 0; n < 100; n++) printf "{\"hourly\": 2, \"project\": \"project %d\"}\n", n
+  for (n = 0; n < 500; n++) printf "{\"hourly\": 120, \"person\": \"person %d\"}\n", n
+}' | agreement 500 1600 '"increment": {"minutes": 15},' > agreement.json
+
+year 500 25 > half.csv
+{ cat half.csv; sed 1d half.csv; } > time.csv
 
 start=$(date +%s)
 "$PROGRAM" invoice agreement.json time.csv > invoice
