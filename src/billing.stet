@@ -187,7 +187,8 @@ pub spec fn keep_to_caps(bills: [PhaseBill], terms: Agreement, earlier: [PhaseTo
 }
 
 // The totals are those of the phases, step by step, less what they add to the volume discount on
-// the earlier ones, plus the expenses at cost and the office charge.
+// the earlier ones, plus the expenses at cost and the office charge. The amount due is checked
+// here against the expenses that were given, independently of what the bill lists.
 pub spec fn Bill.adds_up(self, terms: Agreement, spent: [Expense], earlier: [PhaseTotal]) -> Bool {
   capped = Amount.of(@phases.sum(phase => phase.fees.billed)) else return false
   before = Amount.of(earlier.sum(total => total.billed)) else return false
@@ -222,7 +223,11 @@ pub spec fn Bill.has_office_charge(self, terms: Agreement, charged_on: Int) -> B
 pub spec fn Bill.is_consistent(self) -> Bool {
   (every phase in @phases { phase.is_consistent() })
     and @fees.billed == @phases.sum(phase => phase.fees.billed) - @fees.reduction(:volume)
-    and @expense_total == @expenses.sum(expense => expense.amount)
+    and @charges_what_it_lists()
+}
+
+spec fn Bill.charges_what_it_lists(self) -> Bool {
+  @expense_total == @expenses.sum(expense => expense.amount)
     and @amount_due == @fees.billed + @expense_total + @office_charge
 }
 
@@ -234,8 +239,7 @@ pub spec fn Bill.is_for(self, terms: Agreement) -> Bool {
 pub spec fn Bill.lists(self, spent: [Expense]) -> Bool {
   is_permutation(@expenses, spent)
     and (every at in 1..@expenses.size { @expenses[at - 1].date <= @expenses[at].date })
-    and @expense_total == @expenses.sum(expense => expense.amount)
-    and @amount_due == @fees.billed + @expense_total + @office_charge
+    and @charges_what_it_lists()
 }
 
 // Every record has a line, each line has all of its daily task's minutes and write-downs, and the

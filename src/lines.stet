@@ -20,6 +20,9 @@ pub data LineTerms {
   percent_billed: Percent,
 }
 
+// The fields of LineTerms are repeated here, and not nested, because the library's users read them
+// as `line.hourly` and so on. LineTerms is the form that a ledger saves, and that late time is
+// priced from.
 pub data Line {
   work: DailyTask,
   role: Text,
@@ -186,6 +189,8 @@ fn job_for(work: DailyTask, role: Str) -> Job {
 }
 
 // The line is priced as the agreement says, and each step is charged with just what it changed.
+// This is for a daily task's first line. It checks the figures independently of `adds_to`, by how
+// near each is to the exact one.
 pub spec fn Line.follows(self, terms: Agreement) -> Bool {
   opaque
 
@@ -205,12 +210,8 @@ pub spec fn Line.follows(self, terms: Agreement) -> Bool {
     and money.is_fee_for(@fees.original.units, @recorded_minutes, person.standard_rate)
     and money.is_fee_for(after_rates, @recorded_minutes, @hourly)
     and money.is_fee_for(@time_fee.units, @billed_minutes, @hourly)
-    and @fees.reduction(:rounding).units == after_rates - @time_fee.units
     and money.is_share(after_travel, @time_fee, percent_billed)
-    and @fees.reduction(:write_downs) == @write_downs.sum(write_down => write_down.amount)
-    and @fees.billed.units == after_travel - @fees.reduction(:write_downs).units
-    and @fees.reduction(:caps) == 0
-    and @fees.reduction(:volume) == 0
+    and @steps_add_up()
 }
 
 pub spec fn Line.is_on(self, terms: LineTerms) -> Bool {
@@ -223,7 +224,8 @@ pub spec fn Line.is_on(self, terms: LineTerms) -> Bool {
 }
 
 // Each of the line's figures is that of its whole daily task, less that of the minutes that were
-// issued. So a task's lines add up to what one line for it would be.
+// issued. So a task's lines add up to what one line for it would be. Unlike `follows`, this
+// goes by the line's own terms, since a late line's may no longer be the agreement's.
 pub spec fn Line.adds_to(self, issued: Int) -> Bool {
   opaque
 
@@ -237,12 +239,17 @@ pub spec fn Line.adds_to(self, issued: Int) -> Bool {
     and @time_fee.units == fee - fee_before
     and @fees.original.units == cents_for(whole, @standard_rate) - cents_for(issued, @standard_rate)
     and @fees.reduction(:rates).units == @fees.original.units - after_rates
-    and @fees.reduction(:rounding).units == after_rates - @time_fee.units
     and @fees.reduction(:travel).units == @time_fee.units - after_travel
+    and @steps_add_up()
+}
+
+// The figures that need no rounding of their own follow from those that do.
+spec fn Line.steps_add_up(self) -> Bool {
+  @fees.reduction(:rounding) == @fees.original - @fees.reduction(:rates) - @time_fee
     and @fees.reduction(:write_downs) == @write_downs.sum(write_down => write_down.amount)
-    and @fees.billed.units == after_travel - @fees.reduction(:write_downs).units
     and @fees.reduction(:caps) == 0
     and @fees.reduction(:volume) == 0
+    and @is_consistent()
 }
 
 spec fn LineTerms.after_travel(self, recorded: Int) -> Int {

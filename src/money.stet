@@ -1,4 +1,8 @@
 // Exact amounts of money, and the arithmetic on them that can round or overflow.
+//
+// Each rounding has two specs, and the code is proved to meet both. One is a formula, since a claim
+// about a ledger has to take one rounded figure from another. The other says how near the answer is
+// to the exact one, so it would catch a slip that the formula and the code had in common.
 
 // Only a difference between two amounts can be negative.
 pub type Money = Decimal(2)
@@ -52,6 +56,7 @@ pub fn fee_for(minutes: Minutes, hourly: Amount) -> Amount fails TooLarge {
 
 pub spec fn cents_for(minutes: Int, hourly: Amount) -> Int { (hourly.units * minutes + 30) / 60 }
 
+// The independent check on `cents_for`.
 pub spec fn is_fee_for(cents: Int, minutes: Int, hourly: Amount) -> Bool {
   -30 < cents * 60 - hourly.units * minutes <= 30
 }
@@ -83,6 +88,7 @@ pub spec fn share_of(cents: Int, percent: Percent) -> Int {
   (cents * percent.units + 50_00) / 100_00
 }
 
+// The independent check on `share_of`.
 pub spec fn is_share(cents: Int, whole: Amount, percent: Percent) -> Bool {
   -50_00 < cents * 100_00 - whole.units * percent.units <= 50_00
 }

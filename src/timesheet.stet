@@ -134,6 +134,7 @@ pub fn Increment.round(self, recorded: Minutes) -> Minutes fails TooLarge {
   if goes_up { below.checked_add(@minutes) else fail TooLarge {} } else { below }
 }
 
+// The formula, for claims that take one rounded time from another.
 pub spec fn Increment.rounded(self, recorded: Int) -> Int {
   @minutes * match @rounding {
     :up => (recorded + @minutes - 1) / @minutes
@@ -147,6 +148,7 @@ pub proof fn more_time_never_rounds_lower(increment: Increment, less: Minutes, m
   claim increment.rounded(less) <= increment.rounded(more)
 }
 
+// The independent check on `rounded`: it says how near the answer is, and not how to work it out.
 pub spec fn Increment.rounds_to(self, recorded: Int, billed: Int) -> Bool {
   billed % @minutes == 0 and match @rounding {
     :up => 0 <= billed - recorded < @minutes
