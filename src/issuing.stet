@@ -10,8 +10,8 @@ import ./billing { Bill, Period }
 import ./cutoff { Records }
 import ./expenses { Expense, ExpenseId }
 import ./fees { Fees, Step }
-import ./ledger { IssuedLine, Ledger }
-import ./lines { WriteDown }
+import ./ledger { IssuedInvoice, IssuedLine, Ledger }
+import ./lines { Line, WriteDown }
 import ./money
 import ./phases { PhaseBill, PhaseId, PhaseTotal }
 import ./timesheet { DailyTask, Entry }
@@ -112,11 +112,12 @@ fn price_due(book: Ledger, terms: Agreement, due: Records) -> Bill {
   }
 
   earlier = book.phases()
-  by_phase = phases.gather(
-    terms,
-    added_time.new_lines(book.lines(), terms, due.entries, due.write_downs),
-    earlier,
-  )
+  priced = added_time.new_lines(book.lines(), terms, due.entries, due.write_downs)
+  prove every line in priced { terms.phase(line.work.project, line.phase) is not none } by {
+    has_an_agreed_phase(line, book.all_lines(), terms, due.entries, due.write_downs)
+  }
+
+  by_phase = phases.gather(terms, priced, earlier)
   billing.total_up(
     terms,
     by_phase,
@@ -128,6 +129,8 @@ fn price_due(book: Ledger, terms: Agreement, due: Records) -> Bill {
 
 // Says where the ledger's next invoice stands, if it bills `charged`.
 fn next_period(book: Ledger, through: time.Date, charged: Fees, waiting: Records) -> Period {
+  claim if succeeds { is_total_of(result.fees_to_date, book.invoices, charged) }
+
   Period {
     number: book.invoices.size + 1,
     through,

@@ -1,4 +1,4 @@
-// Why nothing is billed twice or missed.
+// Why nothing is billed twice or missed, and the steps that the other claims on `issue` need.
 
 part of issuing
 
@@ -41,4 +41,26 @@ proof fn each_is_held_once(
         expenses.cents_on(owed, id) == expenses.cents_on(spent, id)
       }
   }
+}
+
+// A new daily task's phase comes from the agreement, and a late line's from the ledger.
+proof fn has_an_agreed_phase(
+  line: Line,
+  issued: [IssuedLine],
+  terms: Agreement,
+  entries: [Entry],
+  write_downs: [WriteDown],
+) {
+  require terms.has_each_tasks_phase(), has_each_phase(terms, issued)
+  require added_time.is_next_line(line, issued, terms, entries, write_downs)
+  claim terms.phase(line.work.project, line.phase) is not none
+}
+
+spec fn is_total_of(total: Fees, earlier: [IssuedInvoice], latest: Fees) -> Bool {
+  total.original == earlier.sum(invoice => invoice.fees.original) + latest.original
+    and total.billed == earlier.sum(invoice => invoice.fees.billed) + latest.billed
+    and every step: Step {
+      total.reduction(step)
+        == earlier.sum(invoice => invoice.fees.reduction(step)) + latest.reduction(step)
+    }
 }
