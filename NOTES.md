@@ -37,13 +37,13 @@ Each holds on every invoice, and across a ledger.
 
 ### The documents
 - Phases are listed by project name, and then by when their work began. One with no time in this period isn't listed.
-- The client sees a daily task's write-downs as one "Courtesy reduction".
+- The client sees a line's write-downs as one "Courtesy reduction".
 - The office charge's row is just above "Amount due", and a charge of 0.00 has none.
 - A label of more than 80 characters is printed on a line of its own, with its figures on the next.
 - A line break or a tab in a name, and any other control character, is printed as U+FFFD.
 - With a ledger, the report marks late lines too. It's always a preview, but its heading doesn't say "Draft".
 - For a late line, the report lists what each write-down adds to those that were issued with exactly the same reason. If reasons were reworded, the increase goes to the earliest such rows.
-- The report lists what waits row by row, in the file's order within a date, and without a write-down's reason.
+- The report lists what waits row by row, in the file's order within a date, and without a write-down's reason. An empty list has no heading.
 - Expenses that the ledger doesn't have are listed row by row, even if they look the same. One that grew is listed where its first row is.
 
 ### Billing from a ledger
