@@ -59,12 +59,12 @@ fn totals_by_reason(write_downs: [WriteDown]) -> Map<Text, Amount> fails TooLarg
 }
 
 // Returns the first rows that make up `amount`, with the last of them cut to fit.
-fn earliest(rows: [WriteDown], amount: Amount) -> List<WriteDown> {
-  claim written_down(result) == min(amount, written_down(rows))
+fn earliest(take rows: List<WriteDown>, amount: Amount) -> List<WriteDown> {
+  claim written_down(result) == min(amount, written_down(old rows))
 
   var kept = List<WriteDown>(), left = amount
-  for at, row in rows {
-    invariant written_down(kept) == min(amount, written_down(rows[..at]))
+  for at, row in take rows {
+    invariant written_down(kept) == min(amount, written_down((old rows)[..at]))
     invariant left == amount - written_down(kept)
 
     share = min(row.amount, left)

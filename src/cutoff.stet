@@ -4,21 +4,31 @@
 import time
 import ./expenses { Expense }
 import ./lines { WriteDown }
+import ./money { Minutes, TooLarge }
 import ./timesheet { Entry }
 
-pub data Records { entries: List<Entry>, write_downs: List<WriteDown>, spent: List<Expense> }
+pub data Due { entries: List<Entry>, write_downs: List<WriteDown>, spent: List<Expense> }
+
+// The lists are by date. The time is only totaled, since it may be most of a year's entries.
+pub data Waiting { minutes: Minutes, write_downs: List<WriteDown>, spent: List<Expense> }
+
+fn is_covered(through: time.Date, date: time.Date) -> Bool { date <= through }
 
 pub fn due(
   through: time.Date,
   entries: [Entry],
   write_downs: [WriteDown],
   spent: [Expense],
-) -> Records {
+) -> Due {
   claim result.entries == due_entries(through, entries)
     and result.write_downs == due_write_downs(through, write_downs)
     and result.spent == due_expenses(through, spent)
 
-  select(entries, write_downs, spent, date => date <= through)
+  Due {
+    entries: entries.filter(entry => is_covered(through, entry.work.date)),
+    write_downs: write_downs.filter(write_down => is_covered(through, write_down.work.date)),
+    spent: spent.filter(expense => is_covered(through, expense.date)),
+  }
 }
 
 pub fn waiting(
@@ -26,24 +36,32 @@ pub fn waiting(
   entries: [Entry],
   write_downs: [WriteDown],
   spent: [Expense],
-) -> Records {
-  claim result.entries == waiting_entries(through, entries)
-    and result.write_downs == waiting_write_downs(through, write_downs)
-    and result.spent == waiting_expenses(through, spent)
+) -> Waiting fails TooLarge {
+  claim if succeeds {
+    result.minutes == waiting_entries(through, entries).sum(entry => entry.minutes)
+      and is_permutation(result.write_downs, waiting_write_downs(through, write_downs))
+      and is_permutation(result.spent, waiting_expenses(through, spent))
+  }
 
-  select(entries, write_downs, spent, date => date > through)
-}
+  claim if succeeds {
+    every at in 1..result.write_downs.size {
+      result.write_downs[at - 1].work.date <= result.write_downs[at].work.date
+    }
+  }
 
-fn select(
-  entries: [Entry],
-  write_downs: [WriteDown],
-  spent: [Expense],
-  is_wanted: fn(time.Date) -> Bool,
-) -> Records {
-  Records {
-    entries: entries.filter(entry => is_wanted(entry.work.date)),
-    write_downs: write_downs.filter(write_down => is_wanted(write_down.work.date)),
-    spent: spent.filter(expense => is_wanted(expense.date)),
+  claim if succeeds {
+    every at in 1..result.spent.size { result.spent[at - 1].date <= result.spent[at].date }
+  }
+
+  later = entries.filter(entry => not is_covered(through, entry.work.date))
+  Waiting {
+    minutes: money.total_minutes(later.map(entry => entry.minutes)),
+    write_downs: write_downs
+      .filter(write_down => not is_covered(through, write_down.work.date))
+      .sorted_by(write_down => write_down.work.date),
+    spent: spent
+      .filter(expense => not is_covered(through, expense.date))
+      .sorted_by(expense => expense.date),
   }
 }
 

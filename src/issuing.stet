@@ -7,12 +7,11 @@ import ./added_expenses
 import ./added_time
 import ./agreement { Agreement }
 import ./billing { Bill, Period }
-import ./cutoff { Records }
+import ./cutoff { Due, Waiting }
 import ./expenses { Expense, ExpenseId }
 import ./fees { Fees, Step }
 import ./ledger { IssuedInvoice, IssuedLine, Ledger }
 import ./lines { Line, WriteDown }
-import ./money
 import ./phases { PhaseBill, PhaseId, PhaseTotal }
 import ./timesheet { DailyTask, Entry }
 
@@ -105,7 +104,7 @@ fn check_can_issue(book: Ledger, through: time.Date, terms: Agreement) fails Uni
 }
 
 // Prices what the records add to the ledger. The bill has no period, since that needs its fees.
-fn price_due(book: Ledger, terms: Agreement, due: Records) -> Bill {
+fn price_due(book: Ledger, terms: Agreement, due: Due) -> Bill {
   proved require terms.has_each_tasks_phase(), has_each_phase(terms, book.all_lines())
   claim if succeeds {
     charges_what_is_new(result, book, terms, due.entries, due.write_downs, due.spent)
@@ -128,16 +127,16 @@ fn price_due(book: Ledger, terms: Agreement, due: Records) -> Bill {
 }
 
 // Says where the ledger's next invoice stands, if it bills `charged`.
-fn next_period(book: Ledger, through: time.Date, charged: Fees, waiting: Records) -> Period {
+fn next_period(book: Ledger, through: time.Date, charged: Fees, take waiting: Waiting) -> Period {
   claim if succeeds { is_total_of(result.fees_to_date, book.invoices, charged) }
 
   Period {
     number: book.invoices.size + 1,
     through,
     previous: book.invoices.last()?.through,
-    waiting_minutes: money.total_minutes(waiting.entries.map(entry => entry.minutes)),
-    waiting_write_downs: waiting.write_downs.sorted_by(write_down => write_down.work.date),
-    waiting_expenses: waiting.spent.sorted_by(expense => expense.date),
+    waiting_minutes: waiting.minutes,
+    waiting_write_downs: waiting.write_downs,
+    waiting_expenses: waiting.spent,
     fees_to_date: fees.total(book.invoices.map(invoice => invoice.fees) + [charged]),
   }
 }
